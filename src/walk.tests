@@ -1,0 +1,104 @@
+import system { FakeDisk }
+
+with Fs, Disk, FileInfo, FileControl = FakeDisk.new()
+
+fn make(paths: [Str]) {
+  for path in paths { Fs.files["top/{path}"] = [] }
+}
+
+data Walked { paths: List<Text>, files: List<File>, omissions: Omissions }
+
+fn walked(detail: Detail = :dates) -> Walked {
+  var paths = List<Text>(), files = List<File>()
+  omissions = walk(
+    "top",
+    detail,
+    (trail, batch) => for file in batch {
+      path = (trail.names + [file.name]).map(name => name.utf8_lossy()).join("/")
+      paths.push(if file.is_folder { "{path}/" } else { path })
+      files.push(file)
+    },
+  )
+
+  Walked { paths: paths.sorted(), files, omissions }
+}
+
+test "every file and folder is visited once" {
+  make(["a", "b/c", "b/d/e", "f/g"])
+  result = walked(each(Detail.all))
+  expect result.paths == ["a", "b/", "b/c", "b/d/", "b/d/e", "f/", "f/g"]
+  expect result.omissions == Omissions {}
+}
+
+test "a folder with more subfolders than may wait is read to its end" {
+  set_time_limit(120s)
+  for number in 0..1100 { Fs.files["top/{number}/file"] = [] }
+  paths = walked(:names).paths
+  expect paths.size == 2200 and Set.of(paths).size == 2200
+}
+
+test "a link is counted, and not followed" {
+  make(["a"])
+  Fs.files["outside/secret"] = []
+  file_details.make_symlink("../outside", "top/out")
+  file_details.make_symlink(".", "top/loop")
+  expect walked(each(Detail.all)).paths == ["a", "loop", "out"]
+}
+
+test "a mounted disk is noted, and not entered" {
+  make(["a", "disk/b"])
+  Fs.mount("top/disk")
+  result = walked()
+  expect result.paths == ["a", "disk/"]
+  expect result.omissions.mounts.count == 1 and result.omissions.unreadable.count == 0
+}
+
+test "a folder that can't be read is counted and noted, and the walk goes on" {
+  make(["a/b", "locked/c", "z/d"])
+  file_details.chmod("top/locked", 0)
+  result = walked()
+  expect result.paths == ["a/", "a/b", "locked/", "z/", "z/d"]
+  expect result.omissions.unreadable.examples
+    == [Gap { trail: Trail {}.below("locked"), cause: :unreadable(:denied) }]
+}
+
+test "a file that vanishes isn't counted, and one that can't be examined has no date" {
+  make(["a"])
+  FileInfo.stat.answer_next(:failed(:missing))
+  expect walked().files == []
+  FileInfo.stat.answer_next(:failed(:other))
+  expect walked().files == [File { name: "a" }]
+}
+
+test "a listing that doesn't say what a name is still leads into a folder" {
+  make(["a/b"])
+  FileInfo.read_names.answer_next(:ok([unix.Entry { name: "a", kind: :unknown }]))
+  FileInfo.read_names.answer_next(:ok([]))
+  expect walked(:names).paths == ["a/", "a/b"]
+}
+
+test "a file comes with its date, and says if it has other names" {
+  make(["a"])
+  time = system.FileTime.from_seconds(1000)
+  file_details.set_times("top/a", time, time)
+  expect walked().files == [File { name: "a", date: Moment.from_seconds(1000) }]
+  file_details.make_hard_link("top/a", "top/b")
+  expect walked().files.count(file => file.is_hard_linked) == 2
+}
+
+test "a folder has the earlier of its dates, unless it's dated in the future" {
+  now = Clock.now()
+  expect folder_date(modified: now, created: now - 5h) == now - 5h
+  expect folder_date(modified: now - 9h, created: now - 5h) == now - 9h
+  expect folder_date(modified: now + 1h, created: now - 5h) == now + 1h
+}
+
+test "a trail stops growing in a deep tree" {
+  make(["{"d/".repeat(40)}file"])
+  var deepest = Trail {}
+  _ = walk("top", :names, (trail, batch) => if batch.any(file => not file.is_folder) {
+    deepest = trail
+  })
+
+  expect deepest.is_cut and deepest.names.size == 24
+}

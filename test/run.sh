@@ -1,0 +1,7 @@
+#!/bin/sh
+# Runs the built program, $PROGRAM, on a real file system. It starts in an empty folder.
+set -eu
+
+mkdir -p home/b
+touch home/a home/b/c
+"$PROGRAM" home | grep -qx '3 files seen'
