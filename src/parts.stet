@@ -1,19 +1,33 @@
 // Finds the parts of a name that are likely to differ from one file of a family to the next.
 import ./dates
+import ./randomness
 
 const digits = ascii_set("0123456789")
 const letters = ascii_set_where(c => c.is_letter())
+const alphanumerics = ascii_set_where(c => c.is_letter() or c.is_digit())
+const hex_digits = ascii_set("0123456789abcdefABCDEF")
+
+// Base64 and its relatives use these beside letters and digits.
+const joiners = ascii_set("-_+=")
+const min_token_size = 16
 
 pub table Kind | label: Str {
   date         | "<date>"
+  uuid         | "<uuid>"
   compact_date | "<date>"
   number       | "<n>"
+  hex          | "<hex>"
+  random       | "<random>"
 }
 
 pub data Part { kind: Kind, start: Size, end: Size } where start < end
 
 // Returns the parts from left to right. They don't overlap.
-pub fn find(name: [u8]) -> List<Part> {
+pub fn find(name: [u8], is_folder: Bool) -> List<Part> {
+  if is_folder and is_shard(name) {
+    return [Part { kind: kind_of(name), start: 0, end: name.size }]
+  }
+
   var parts = List<Part>(), at: Size = 0
   while at < name.size {
     if part_at(name, at) is some(part) {
@@ -27,21 +41,114 @@ pub fn find(name: [u8]) -> List<Part> {
   parts
 }
 
+// Caches spread their files over folders that are named for the start of a hash, such as "f/3a/".
+fn is_shard(name: [u8]) -> Bool {
+  1 <= name.size <= 2 or (3 <= name.size <= 4 and name.skip(0, hex_digits) == name.size)
+}
+
+// The narrowest kind that describes the text of a part.
+fn kind_of(text: [u8]) -> Kind {
+  if text.skip(0, digits) == text.size {
+    if dates.is_compact(text) { :compact_date } else { :number }
+  } else if text.skip(0, hex_digits) == text.size {
+    :hex
+  } else {
+    :random
+  }
+}
+
 fn part_at(name: [u8], start: Size) -> Part? {
   require start < name.size
 
   if dates.written_end(name, start) is some(end) { return Part { kind: :date, start, end } }
-  number_at(name, start)
-}
 
-fn number_at(name: [u8], start: Size) -> Part? {
-  require start < name.size
+  is_inside_run = start > 0 and alphanumerics.has(name[start - 1])
+  if not is_inside_run {
+    if uuid_end(name, start) is some(end) { return Part { kind: :uuid, start, end } }
+    if identifier_end(name, start) is some(end) {
+      return Part { kind: kind_of(name[start..end]), start, end }
+    }
+  }
 
   end = name.skip(start, digits)
-  if end == start { return none }
-  Part {
-    kind: if dates.is_compact(name[start..end]) { :compact_date } else { :number },
-    start,
-    end,
+  if end > start { Part { kind: kind_of(name[start..end]), start, end } } else { none }
+}
+
+fn uuid_end(name: [u8], start: Size) -> Size? {
+  require start < name.size
+
+  var at: Size = start
+  for index, size in [8, 4, 4, 4, 12] {
+    if index > 0 {
+      if name.get(at) != '-' { return none }
+      at += 1
+    }
+
+    end = name.skip(at, hex_digits)
+    if end - at != size { return none }
+    at = end
   }
+
+  at
+}
+
+// If a hash or a random name starts at `start`, returns its end.
+fn identifier_end(name: [u8], start: Size) -> Size? {
+  require start < name.size
+
+  if start == 0 and temporary_end(name) is some(end) { return end }
+  if token_end(name, start) is some(end) { return end }
+
+  end = name.skip(start, alphanumerics)
+  run = name[start..end]
+  if is_timestamp(run) { return none }
+  if randomness.looks_hexadecimal(run) or randomness.looks_random(run) { end } else { none }
+}
+
+// 20270106T123045Z has enough odd pairs to pass for random.
+fn is_timestamp(run: [u8]) -> Bool { run.get(8) == 'T' and dates.is_compact(run[..8]) }
+
+// These programs draw so few characters that many of their names could pass for words.
+table Temporary | prefix: Str | drawn: Size {
+  php_upload    | "php"       | 6
+  python        | "tmp"       | 8
+  mktemp        | "tmp."      | 10
+}
+
+fn temporary_end(name: [u8]) -> Size? {
+  for maker in Temporary.all {
+    rest = name.strip_prefix(maker.prefix) else continue
+    (drawn, _) = rest.cut('.')
+    if drawn.size == maker.drawn and drawn.all(byte => alphanumerics.has(byte) or byte == '_') {
+      return maker.prefix.size + drawn.size
+    }
+  }
+
+  none
+}
+
+// A token in mixed case may have joiners anywhere in it, so it runs until a word or another mark.
+// Of the joiners next to a word, one is left to separate the two.
+fn token_end(name: [u8], start: Size) -> Size? {
+  require start < name.size
+
+  var end: Size = start
+  loop {
+    run_start = name.skip(end, joiners)
+    run_end = name.skip(run_start, alphanumerics)
+    if randomness.looks_like_word(name[run_start..run_end]) {
+      end = max(run_start - 1, start)
+      break
+    }
+
+    end = run_end
+    if run_end == run_start { break }
+  }
+
+  token = name[start..end]
+  is_token = token.size >= min_token_size
+    and token.any(byte => byte is 'a'..='z')
+    and token.any(byte => byte is 'A'..='Z')
+    and randomness.looks_random(token)
+  if is_token { end } else { none }
 }
