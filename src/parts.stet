@@ -11,13 +11,22 @@ const hex_digits = ascii_set("0123456789abcdefABCDEF")
 const joiners = ascii_set("-_+=")
 const min_token_size = 16
 
-pub table Kind | label: Str {
-  date         | "<date>"
-  uuid         | "<uuid>"
-  compact_date | "<date>"
-  number       | "<n>"
-  hex          | "<hex>"
-  random       | "<random>"
+// Parts of one class can stand for each other in a family. A hash is sometimes all digits, and a
+// counter sometimes reads as a date, so those can't be told apart in a single name.
+pub type Class = date | uuid | identifier
+
+// Within a class, each kind includes those above it.
+pub table Kind | label: Str | class: Class {
+  date         | "<date>"   | :date
+  uuid         | "<uuid>"   | :uuid
+  compact_date | "<date>"   | :identifier
+  number       | "<n>"      | :identifier
+  hex          | "<hex>"    | :identifier
+  random       | "<random>" | :identifier
+}
+
+pub fn Kind.or_wider(self, other: Kind) -> Kind {
+  if Int(other) > Int(self) { other } else { self }
 }
 
 pub data Part { kind: Kind, start: Size, end: Size } where start < end
@@ -43,11 +52,12 @@ pub fn find(name: [u8], is_folder: Bool) -> List<Part> {
 
 // Caches spread their files over folders that are named for the start of a hash, such as "f/3a/".
 fn is_shard(name: [u8]) -> Bool {
-  1 <= name.size <= 2 or (3 <= name.size <= 4 and name.skip(0, hex_digits) == name.size)
+  (1 <= name.size <= 2 and name.is_ascii())
+    or (3 <= name.size <= 4 and name.skip(0, hex_digits) == name.size)
 }
 
 // The narrowest kind that describes the text of a part.
-fn kind_of(text: [u8]) -> Kind {
+pub fn kind_of(text: [u8]) -> Kind {
   if text.skip(0, digits) == text.size {
     if dates.is_compact(text) { :compact_date } else { :number }
   } else if text.skip(0, hex_digits) == text.size {

@@ -1,0 +1,57 @@
+pub fn shape_of(path: Str) -> Shape {
+  var names = path.trim_suffix("/").split('/').map(name => copy name.bytes)
+  name = names.pop() else panic("a path has a name")
+  Shape.of_folder(Trail { names }).child(name, path.ends_with("/"))
+}
+
+// Returns the template of paths that are separated by spaces, or none if they aren't one family.
+fn template_of(paths: Str) -> Text? {
+  members = paths.words().map(path => shape_of(path))
+  var template = Template.of(members[0])
+  for member in members {
+    if member.key != members[0].key { return none }
+    template.widen(member)
+  }
+
+  template.bytes().utf8_lossy()
+}
+
+test template_of {
+  "logs/2026-12-31.log logs/2027-01-06.log" => "logs/<date>.log"
+  "a-Jan-2026.gz a-Jan-2027.gz"             => "a-<date>.gz"
+  "php8/db/job1.mp3 php8/db/job22.mp3"      => "php8/db/job<n>.mp3"
+  "c/00/0a1b2c3d c/ff/12345678"             => "c/<hex>/<hex>"
+  "c/00/ c/ff/"                             => "c/<hex>/"
+  "db20261231.sql db20270106.sql"           => "db<date>.sql"
+  "order-20270106 order-20270199"           => "order-<n>"
+  "f1 f20 f300000"                          => "f<n>"
+  "phpA7bQx2 phpzzK1mn phpBanana"           => "php<random>"
+  "tmp.aB3dE5gH7j tmp.Zy9xW8vU7t"           => "tmp.<random>"
+  "sess_8f14e45fceea167a sess_k3j9vq0d8h2m" => "sess_<random>"
+  "logs/1.log mail/1.log"                   => none
+  "1.log 1.txt"                             => none
+  "job1 job1/"                              => none
+  "job1 job<n>"                             => none
+  "2027-01-06.log 17.log"                   => none
+}
+
+table Name | text: Str {
+  counter  | "7"
+  date     | "20270106"
+  dump     | "db20270106"
+  database | "db1"
+  hash     | "deadbeef"
+  drawn    | "dX9kQ2zP"
+}
+
+test "a template doesn't depend on the order of its members" (first: Name, rest: List<Name>) {
+  names = ([first] + rest).map(name => name.text)
+  expect template_of(names.join(" ")) is not none
+  expect template_of(names.join(" ")) == template_of(names.reversed().join(" "))
+}
+
+test "folders that a trail leaves out are marked" {
+  shape = Shape.of_folder(Trail { names: ["deep"], is_cut: true }).child("file", false)
+  expect shape.path == "deep/<more>/file"
+  expect shape.key != shape_of("deep/<more>/file").key
+}
