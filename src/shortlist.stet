@@ -1,0 +1,58 @@
+// Finds the keys that make up a large share of a stream, in a fixed amount of memory. This is the
+// algorithm of Misra and Gries.
+
+pub type Key = List<u8>
+
+pub type Shortlist {
+  pub readonly capacity: Size,
+  pub readonly votes: Map<Key, Int> = Map(),
+  pub readonly offered: ProofOnly<List<Key>> = proof_only([]),
+  rounds: Size = 0,  // how often the list has overflowed
+}
+  claim @votes.size <= @capacity
+  claim every _, votes in @votes { votes >= 1 }
+
+  // Each round cancels one vote for each of `capacity + 1` different keys.
+  claim @votes.values().sum() + @rounds * (@capacity + 1) == @offered.size
+  claim every key: Key {
+    @offered.count(each => each == key) <= (@votes.get(key) else 0) + @rounds
+  }
+
+pub fn Shortlist.new(capacity: Size) -> Shortlist {
+  claim result.capacity == capacity and result.offered.size == 0
+
+  Shortlist { capacity }
+}
+
+pub fn Shortlist.offer(edit self, key: Key) {
+  claim @capacity == old @capacity
+  claim @offered == old @offered + [key]
+
+  @offered = proof_only(@offered + [key])
+  if edit @votes.get(key) is some(votes) {
+    votes += 1
+  } else if @votes.size < @capacity {
+    @votes[key] = 1
+  } else {
+    @votes = after_round(@votes)
+    @rounds += 1
+  }
+}
+
+// Takes a vote from every key, and drops those that have none left.
+fn after_round(take votes: Map<Key, Int>) -> Map<Key, Int> {
+  for _, edit count in votes { count -= 1 }
+  votes.retain((_, count) => count > 0)
+  votes
+}
+
+pub fn Shortlist.keys(self) -> List<Key> {
+  claim result.size <= @capacity
+
+  // No key with a large share is missed, whatever the order in which it came.
+  claim every key: Key {
+    if @offered.count(each => each == key) * (@capacity + 1) > @offered.size { result.has(key) }
+  }
+
+  @votes.keys()
+}
