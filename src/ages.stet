@@ -1,0 +1,75 @@
+// Sums up the ages of any number of files in a fixed amount of memory.
+
+pub const day = 24h
+
+// Long enough to show the rhythm of a monthly job.
+pub const history_days = 128
+
+pub data Span { newest: Duration, oldest: Duration } where 0s <= newest <= oldest
+
+fn Span.joined(self, other: Span?) -> Span {
+  both = other else return self
+  Span { newest: min(@newest, both.newest), oldest: max(@oldest, both.oldest) }
+}
+
+// The ages of files that are dated in the past. Growth is estimated from this alone.
+pub type History {
+  pub readonly count: Size = 0,
+  pub readonly span: Span? = none,
+  pub readonly by_day: [Size; history_days] = [0; history_days],  // by age in whole days
+}
+
+fn History.add(edit self, age: Duration) {
+  require age >= 0s
+
+  @count += 1
+  @span = Span { newest: age, oldest: age }.joined(@span)
+  if age / day < history_days { @by_day[age / day] += 1 }
+}
+
+fn History.absorb(edit self, other: History) {
+  @count += other.count
+  if other.span is some(span) { @span = span.joined(@span) }
+  for days, count in other.by_day { @by_day[days] += count }
+}
+
+pub type Ages {
+  pub readonly past: History = History {},
+  pub readonly future: Size = 0,
+  pub readonly undated: Size = 0,
+}
+
+pub fn Ages.new() -> Ages { Ages {} }
+
+pub fn Ages.count(self) -> Int { @past.count + @future + @undated }
+
+pub fn Ages.add(edit self, date: Moment?, now: Moment) {
+  claim @count() == old @count() + 1
+
+  // A file from the future is counted, and leaves no trace in the history.
+  claim if date is some(moment) and moment > now {
+    @future == old @future + 1 and identical(@past, old @past)
+  }
+
+  claim if date is some(moment) and moment <= now { @past.count == old @past.count + 1 }
+
+  match date {
+    none => @undated += 1
+    some(moment) if moment > now => @future += 1
+    some(moment) => @past.add(now - moment)
+  }
+}
+
+pub fn Ages.absorb(edit self, other: Ages) {
+  claim @count() == old @count() + other.count()
+
+  // Nor do such files reach the history when two groups are pooled.
+  claim @past.count == old @past.count + other.past.count
+  claim every days in 0..history_days {
+    @past.by_day[days] == (old @past).by_day[days] + other.past.by_day[days]
+  }
+
+  @past.absorb(other.past)
+  @future += other.future
+  @undated += other.undated
+}

@@ -1,0 +1,25 @@
+const now = Moment.from_seconds(1_800_000_000)
+
+fn ages_of(dates: [Moment?]) -> Ages {
+  var ages = Ages {}
+  for date in dates { ages.add(date, now) }
+  ages
+}
+
+test "each file goes in the day of its age" {
+  ages =
+    ages_of([now, now - day + 1us, now - day, now - day * 127, now - day * 128, now + 1us, none])
+  expect ages.count() == 7 and ages.future == 1 and ages.undated == 1
+  expect ages.past.by_day[..3] == [2, 1, 0] and ages.past.by_day[127] == 1
+  expect ages.past.by_day.sum() == 4
+  expect ages.past.span == Span { newest: 0s, oldest: day * 128 }
+}
+
+test "pooling two groups is like adding their files to one" (first: List<i16>, second: List<i16>) {
+  dates: List<Moment?> = (first + second).map(hours => some(now - 1h * hours))
+  var pooled = ages_of(dates[..first.size])
+  pooled.absorb(ages_of(dates[first.size..]))
+  expect pooled == ages_of(dates)
+}
+
+test "any date is counted" (dates: List<Moment?>) { expect ages_of(dates).count() == dates.size }

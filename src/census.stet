@@ -1,0 +1,119 @@
+// Counts files exactly, under the families on a shortlist or else as leftovers.
+import xxh
+import ./ages { Ages }
+import ./shapes { Shape, Template }
+import ./shortlist { Key }
+
+const max_samples = 3
+
+// Fewer files than this aren't a family, however small the account is.
+const min_family_size = 10
+
+// The samples are the paths with the lowest hashes. That makes them a fair draw, and the same in
+// every run.
+type Sample { hash: u64, path: List<u8> }
+type Samples = List<Sample> where it.size <= max_samples
+
+fn offer_sample(edit samples: Samples, path: [u8]) {
+  hash = xxh.xxh64(path)
+  rank = samples.count(sample => sample.hash <= hash)
+  if rank >= max_samples { return }
+  samples.truncate(max_samples - 1)
+  samples.insert(rank, Sample { hash, path })
+}
+
+pub type Tally { pub readonly ages: Ages = Ages.new(), samples: Samples = [] }
+
+pub fn Tally.count(self) -> Int { @ages.count() }
+
+pub fn Tally.sample_paths(self) -> List<List<u8>> { @samples.map(sample => sample.path).sorted() }
+
+fn Tally.add(edit self, path: [u8], date: Moment?, now: Moment) {
+  @ages.add(date, now)
+  offer_sample(edit @samples, path)
+}
+
+pub fn Tally.absorb(edit self, other: Tally) {
+  claim @count() == old @count() + other.count()
+
+  @ages.absorb(other.ages)
+  for sample in other.samples { offer_sample(edit @samples, sample.path) }
+}
+
+pub data Family { template: Template, tally: Tally }
+
+pub type Census {
+  pub readonly seen: Size = 0,
+  unseen_keys: Set<Key>,
+  families: Map<Key, Family> = Map(),
+  leftover: Tally = Tally {},
+}
+  claim @families.values().sum(family => family.tally.count()) + @leftover.count() == @seen
+
+pub fn Census.new(shortlisted: [Key]) -> Census {
+  claim result.seen == 0 and result.key_count() <= shortlisted.size
+
+  Census { unseen_keys: Set.of(shortlisted) }
+}
+
+pub spec fn Census.key_count(self) -> Int { @unseen_keys.size + @families.size }
+
+pub spec fn Census.is_shortlisted(self, key: Key) -> Bool {
+  @unseen_keys.has(key) or @families.has(key)
+}
+
+pub spec fn Census.count_of(self, key: Key) -> Int {
+  if @families.get(key) is some(family) { family.tally.count() } else { 0 }
+}
+
+pub fn Census.add(edit self, file: Shape, date: Moment?, now: Moment) {
+  claim @seen == old @seen + 1
+  claim @key_count() == old @key_count()
+
+  // A shortlisted family gets every file of its own, and no other.
+  claim every key: Key { @is_shortlisted(key) == (old self).is_shortlisted(key) }
+  claim every key: Key {
+    @count_of(key) == (old self).count_of(key) + Int(key == file.key and @is_shortlisted(key))
+  }
+
+  @seen += 1
+  if edit @families.get(file.key) is some(family) {
+    family.template.widen(file)
+    family.tally.add(file.path, date, now)
+  } else if @unseen_keys.swap_remove(file.key) {
+    var tally = Tally {}
+    tally.add(file.path, date, now)
+    @families[file.key] = Family { template: Template.of(file), tally }
+  } else {
+    @leftover.add(file.path, date, now)
+  }
+}
+
+pub type Counts {
+  pub readonly seen: Size,
+  pub readonly families: List<Family>,
+  pub readonly leftover: Tally,
+}
+  claim @families.sum(family => family.tally.count()) + @leftover.count() == @seen
+
+// Keeps the families that have more than one file in `rarity`. Whether a smaller one made the
+// shortlist depends on the order of the listing, so they all join the leftovers.
+pub fn Census.finish(self, rarity: Int) -> Counts {
+  claim result.seen == @seen
+
+  var families = List<Family>(), leftover = copy @leftover
+  candidates = @families.values()
+  for at, family in candidates {
+    invariant families.sum(kept => kept.tally.count()) + leftover.count()
+      == candidates[..at].sum(done => done.tally.count()) + @leftover.count()
+
+    count = family.tally.count()
+    if count >= min_family_size and count * rarity > @seen {
+      families.push(family)
+    } else {
+      leftover.absorb(family.tally)
+    }
+  }
+
+  Counts { seen: @seen, families, leftover }
+}

@@ -1,0 +1,50 @@
+import system { FakeDisk }
+
+with Fs, Disk, FileInfo, FileControl = FakeDisk.new()
+
+table Maker | prefix: Str | suffix: Str {
+  jobs      | "job"       | ".txt"
+  logs      | "job"       | ".log"
+  mail      | "message-"  | ""
+  orders    | "order_"    | ".pdf"
+  pictures  | "photo "    | ".png"
+}
+
+type Batch { maker: Maker, size: BatchSize }
+type BatchSize = Int where 1 <= it <= 14
+type Batches = List<Batch> where it.size <= 8
+type Rarity = Int where 1 <= it <= 7
+
+test "it finds the same families as counting every name would" (batches: Batches, rarity: Rarity) {
+  Fs.files["top/alone"] = []
+  var seen = 1, by_template = Map<Text, Int>()
+  for batch in batches {
+    for _ in 0..batch.size {
+      Fs.files["top/{batch.maker.prefix}{seen}{batch.maker.suffix}"] = []
+      by_template.increment("{batch.maker.prefix}<n>{batch.maker.suffix}")
+      seen += 1
+    }
+  }
+
+  by_template.retain((_, count) => count >= 10 and count * rarity > seen)
+  counts = run("top", rarity).counts
+  found =
+    Map.of(counts.families, family => (family.template.bytes().utf8_lossy(), family.tally.count()))
+  expect found == by_template
+  expect counts.seen == seen and counts.leftover.count() == seen - by_template.values().sum()
+}
+
+test "a family may be spread over folders, which are a family too" {
+  for number in 160..180 { Fs.files["top/cache/{number.hex(2)}/page{number}"] = [] }
+  counts = run("top").counts
+  expect counts.families.map(family => family.template.bytes().utf8_lossy()).sorted()
+    == ["cache/<hex>/", "cache/<hex>/page<n>"]
+  expect counts.seen == 41 and counts.leftover.sample_paths() == ["cache/".bytes]
+}
+
+test "the samples are the same whatever the order of the listing" {
+  for number in 0..30 { Fs.files["up/job{number}"] = [] }
+  for number in reverse 0..30 { Fs.files["down/job{number}"] = [] }
+  samples = run("up").counts.families[0].tally.sample_paths()
+  expect samples.size == 3 and samples == run("down").counts.families[0].tally.sample_paths()
+}
