@@ -1,0 +1,125 @@
+// Judges from the ages of a family's files how fast it breeds, and whether anything checks it.
+import ./ages { History, day, history_days }
+
+// A pace is a number of new files in this many days. Whole weeks even out weekly rhythms.
+pub const pace_days = 28
+
+const min_abandoned_days = 14
+
+// Cleanup jobs seldom keep files for more than a month, so an older file suggests there is none.
+const max_kept_days = 35
+
+// Fewer files than this may bunch together by chance.
+const min_surge_size = 20
+
+pub table Verdict | text: Str {
+  growing         | "growing unchecked"
+  steady          | "steady"
+  abandoned       | "abandoned"
+  unknown         | "not judged"
+}
+
+// `accumulates` says whether the new files are expected to stay.
+pub table Finding | verdict: Verdict | accumulates: Bool | text: Str {
+  piling_up       | :growing         | true              | "old files stay while new ones arrive"
+  speeding_up     | :growing         | true              | "it's young, and speeding up"
+  taking_over     | :growing         | true              | "it's young, and already most of the account"
+  trickling       | :steady          | true              | "it gains under 5% a year"
+  turning_over    | :steady          | false             | "it has no old files, so they seem to be cleaned up"
+  one_burst       | :steady          | false             | "it came in one burst, and has been quiet since"
+  silent          | :abandoned       | false             | "its files have stopped coming"
+  no_dates        | :unknown         | false             | "none of its files has a usable date"
+}
+
+pub data Growth { finding: Finding, pace: Size = 0 }
+
+// `account_size` is the number of files in the whole account that are dated in the past.
+pub fn judge(history: History, account_size: Int) -> Growth {
+  // A family that has had a file lately is never written off.
+  claim if history.span is some(span) and span.newest < day * 14 {
+    result.finding.verdict is :growing | :steady
+  }
+
+  // Nor is one that has kept old files assumed to be cleaned up.
+  claim if history.span is some(span) and span.newest < day * 14 and span.oldest >= day * 35 {
+    result.finding.accumulates
+  }
+
+  // Its pace allows for every file in the four weeks up to its newest.
+  claim if history.span is some(span) and span.newest < day * 14 {
+    result.pace >= history.by_day[span.newest / day..span.newest / day + 28].sum()
+  }
+
+  span = history.span else return Growth { finding: :no_dates }
+  (newest_day, oldest_day) = (span.newest / day, span.oldest / day)
+
+  // Time is counted back from the newest file, since a full account stops its factories too.
+  days = history.by_day[min(newest_day, history_days)..]
+  if newest_day >= min_abandoned_days and newest_day > 2 * longest_pause(days) {
+    return Growth { finding: :silent }
+  }
+
+  pace = pace_of(days)
+  active_days = oldest_day - newest_day
+  finding: Finding = if oldest_day >= max_kept_days {
+    if is_trickle(pace, history.count) { :trickling } else { :piling_up }
+  } else if 2 * history.count > account_size {
+    :taking_over
+  } else if newest_day > active_days {
+    :one_burst
+  } else if is_speeding_up(days[..active_days]) {  // A cleanup leaves only part of the oldest day.
+    :speeding_up
+  } else {
+    :turning_over
+  }
+
+  Growth { finding, pace }
+}
+
+// The most days between one day with files and the next.
+fn longest_pause(days: [Size]) -> Int {
+  var longest = 0, previous = 0
+  for at, count in days {
+    if count == 0 { continue }
+    longest = max(longest, at - previous)
+    previous = at
+  }
+
+  longest
+}
+
+// The pace of the last four weeks, or that of a surge at their end, which they would dilute.
+fn pace_of(days: [Size]) -> Size {
+  claim result >= days.first_items(pace_days).sum()
+
+  var pace: Size = days.first_items(pace_days).sum()
+  for width in 1..min(pace_days, days.size) {
+    if is_surge(days, width) {
+      pace = max(pace, (days[..width].sum() * pace_days).ceil_div(width))
+    }
+  }
+
+  pace
+}
+
+// Whether the last `width` days had over twice the files of any such stretch before them. The
+// latest batch of a weekly or monthly job doesn't.
+fn is_surge(days: [Size], width: Size) -> Bool {
+  require width <= days.size
+
+  latest = days[..width].sum()
+  if latest < min_surge_size { return false }
+  for start in width..days.size {
+    if latest <= 2 * days[start..].first_items(width).sum() { return false }
+  }
+
+  true
+}
+
+// Whether a year at this pace, which is 13 periods of four weeks, adds less than a twentieth.
+fn is_trickle(pace: Size, size: Size) -> Bool { pace * 13 < size / 20 }
+
+fn is_speeding_up(days: [Size]) -> Bool {
+  (newer, older) = (days.first_items(days.size / 2).sum(), days.last_items(days.size / 2).sum())
+  newer >= min_surge_size and newer > 2 * older
+}

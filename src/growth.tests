@@ -1,0 +1,75 @@
+import ./ages { Ages }
+
+const now = Moment.from_seconds(1_800_000_000)
+
+// `size` files on every `step`th day, from `newest` days ago until before `oldest`.
+data Run { size: Int, newest: Int = 0, oldest: Int, step: Int = 1 }
+
+fn ages_of(runs: [Run]) -> Ages {
+  var ages = Ages.new()
+  for run in runs {
+    for days in run.newest..run.oldest {
+      if (days - run.newest) % run.step != 0 { continue }
+      for _ in 0..run.size { ages.add(now - day * days - 1h, now) }
+    }
+  }
+
+  ages
+}
+
+fn judged(runs: [Run]) -> Growth { judge(ages_of(runs).past, account_size: 1_000_000) }
+
+test "a family that's never cleaned up is growing, at its daily pace" {
+  expect judged([Run { size: 10, oldest: 400 }]) == Growth { finding: :piling_up, pace: 280 }
+}
+
+test "the days since the account filled up don't dilute the pace" {
+  expect judged([Run { size: 10, newest: 13, oldest: 400 }])
+    == Growth { finding: :piling_up, pace: 280 }
+}
+
+test "a flood after years of calm has the flood's pace" {
+  days = each(1, 2, 10)
+  expect judged([Run { size: 1000, oldest: days }, Run { size: 10, newest: days, oldest: 900 }])
+    == Growth { finding: :piling_up, pace: 28_000 }
+}
+
+test "the latest batch of a weekly or monthly job isn't a flood" {
+  expect judged([Run { size: 70, oldest: 400, step: 7 }]).pace == 280
+  expect judged([Run { size: 300, oldest: 400, step: 30 }]).pace == 300
+}
+
+test "a family is abandoned after two weeks of silence, or two of its own pauses" {
+  expect judged([Run { size: 10, newest: each(14, 127, 128, 5000), oldest: 5100 }])
+    == Growth { finding: :silent }
+  expect judged([Run { size: 9, newest: 60, oldest: 400, step: 30 }]).finding == :piling_up
+  expect judged([Run { size: 9, newest: 61, oldest: 400, step: 30 }]).finding == :silent
+}
+
+test "a level family with no old files is steady" {
+  expect judged([Run { size: 50, oldest: each(1, 2, 7, 35) }])
+    == Growth { finding: :turning_over, pace: 1400 }
+  expect judged([Run { size: 50, oldest: 36 }]).finding == :piling_up
+}
+
+test "a young family is growing if it's speeding up or is most of the account" {
+  expect judged([Run { size: 100, oldest: 3 }, Run { size: 20, oldest: 9 }]).finding == :speeding_up
+  history = ages_of([Run { size: 50, oldest: 2 }]).past
+  expect judge(history, account_size: 199).finding == :taking_over
+  expect judge(history, account_size: 200).finding == :turning_over
+}
+
+test "an old family that hardly gains is steady, and so is a recent burst" {
+  expect judged([Run { size: 1000, newest: 900, oldest: 901 }, Run { size: 1, oldest: 2 }])
+    == Growth { finding: :trickling, pace: 2 }
+  expect judged([Run { size: 500, newest: 5, oldest: 6 }]).finding == :one_burst
+}
+
+test "files from the future change no judgment" (past: List<u16>, future: List<u32>) {
+  var ages = Ages.new()
+  for hours in past { ages.add(now - 1h * hours, now) }
+  before = judge(ages.past, 100)
+  for seconds in future { ages.add(now + 1us + 1s * seconds, now) }
+  expect judge(ages.past, 100) == before
+  expect (before.finding == :no_dates) == past.is_empty()
+}
