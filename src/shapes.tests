@@ -1,4 +1,4 @@
-pub fn shape_of(path: Str) -> Shape {
+fn shape_of(path: Str) -> Shape {
   var names = path.trim_suffix("/").split('/').map(name => copy name.bytes)
   name = names.pop() else panic("a path has a name")
   Shape.of_folder(Trail { names }).child(name, path.ends_with("/"))
