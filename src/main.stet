@@ -1,15 +1,35 @@
 import cli
 import io
+import ./report
 import ./survey
 
-// Finds the families of files that are using up an account's file slots.
-data Options { folder: cli.File }
+// The survey only looks.
+claim never uses files except [files.read]
 
-Options is cli.Cli { folder as "FOLDER" }
+type Positive = Int where it >= 1, "must be at least 1"
+
+// Finds the families of files that are using up an account's file slots.
+data Options {
+  folder: cli.File,    // the account's top folder
+  limit: Positive?,    // say how long a limit of N files would last
+  top: Positive = 10,  // list the N largest families
+}
+
+Options is cli.Cli {
+  folder as "FOLDER", limit as "-l --limit N", top as "-n --top N"
+}
 
 fn main() -> u8 {
   options = cli.read<Options>("filefactory") catch e { return cli.report(e) }
   found = survey.run(options.folder.path()) catch e { return io.report(2, "filefactory: {e}") }
-  Console.print("{found.counts.seen.with_commas()} files seen")
-  0
+  text = report.text(found, options.top, options.limit)
+  io.with_stdout(add => add(text)) catch e {
+    return io.report(3, "filefactory: the report was lost: {e}")
+  }
+
+  if found.is_complete() {
+    0
+  } else {
+    io.report(1, "filefactory: part of the account couldn't be read")
+  }
 }

@@ -1,20 +1,146 @@
 // These tests run the real main on a simulated machine.
-import server/scenarios { CommandResult, run_command }
+import file_details
+import system
+import server/scenarios { CommandResult, main_host, run_command, start_command, write_file }
+import ./ages { day }
 
 fn with_tool(scene: fn()) {
-  scenarios.run(main, autostart: false, files: [("home/a", ""), ("home/b/c", "")], scene)
+  scenarios.run(main, autostart: false, files: [("home/index.php", "")], scene)
 }
 
-test "it counts the files and folders" with scenarios {
-  with_tool(() => {
-    expect run_command("home") == CommandResult { stdout: "3 files seen\n" }
+fn make(name: Str, age: Duration) {
+  write_file("home/{name}", "")
+  main_host().run_function(() => {
+    time = system.FileTime.of(Clock.now() - age)
+    file_details.set_times("home/{name}", time, time)
   })
 }
 
-test "it refuses what isn't a folder" with scenarios {
+fn make_account() {
+  for days in 0..60 { make("mail-{days}.eml", day * days + 3h) }
+  for hours in 0..24 { make("sess_{(0xabc000 + hours * 977).hex(6)}", 1h * hours) }
+  for days in 10..25 { make("export-2025-03-{days}.csv", day * (700 - days)) }
+}
+
+const account_report = """
+   60  60.0%  mail-<n>.eml
+              growing unchecked, by 1 file a day: old files stay while new ones arrive
+              newest 3 hours old, oldest 59 days
+              e.g. mail-21.eml
+              e.g. mail-32.eml
+              e.g. mail-45.eml
+
+   24  24.0%  sess_a<hex>
+              steady: it has no old files, so they seem to be cleaned up
+              newest 0 minutes old, oldest 23 hours
+              e.g. sess_abcf44
+              e.g. sess_abf56e
+              e.g. sess_ac13f6
+
+   15  15.0%  export-<date>.csv
+              abandoned: its files have stopped coming
+              newest 676 days old, oldest 690 days
+              e.g. export-2025-03-11.csv
+              e.g. export-2025-03-16.csv
+              e.g. export-2025-03-24.csv
+
+    1   1.0%  leftover
+              smaller families and lone files
+              newest 0 minutes old, oldest 0 minutes
+              e.g. index.php
+
+  100 100.0%  files seen, counting folders and links
+
+  The account gains 1 file a day.
+  A limit of 200 files would fill in 100 days.
+  If the steady families aren't held in check after all, it would fill in 3 days.
+  """
+
+test "it reports the families, their samples and the forecast" with scenarios {
+  with_tool(() => {
+    make_account()
+    expect run_command("home --limit 200") == CommandResult { stdout: account_report + "\n" }
+  })
+}
+
+test "families that aren't listed join the leftovers, and stay in the forecast" with scenarios {
+  with_tool(() => {
+    make_account()
+    output = run_command("home --limit 200 --top 1").stdout
+    expect output.contains(" 40  40.0%  leftover\n") and not output.contains("sess_<hex>")
+    expect output.lines().last_items(3) == account_report.lines().last_items(3)
+  })
+}
+
+test "files from the future take up slots, but add nothing to the pace" with scenarios {
+  with_tool(() => {
+    make_account()
+    for number in 100..150 { make("mail-{number}.eml", -1m * number) }
+    for number in 0..10 { make("skewed-{number}", -day) }
+    output = run_command("home --limit 200").stdout
+    expect output.contains(
+      "110  68.8%  mail-<n>.eml\n            growing unchecked, by 1 file a day"
+    )
+    expect output.contains("oldest 59 days, 50 dated in the future\n")
+    expect output.contains(
+      "skewed-<n>\n            not judged: none of its files has a usable date"
+    )
+    expect output.contains("A limit of 200 files would fill in 40 days.\n")
+  })
+}
+
+test "it says so if the limit is full already, or would never fill" with scenarios {
+  with_tool(() => {
+    make("index.php", day * 400)
+    expect run_command("home -l 1").stdout.ends_with("A limit of 1 file is already full.\n")
+    expect run_command("home -l 2").stdout.ends_with("A limit of 2 files wouldn't fill.\n")
+    expect run_command("home").stdout.ends_with("add --limit N.\n")
+    make_account()
+    expect run_command("home -l 9223372036854775807").stdout.ends_with("over a century.\n")
+  })
+}
+
+test "a folder that can't be read is named, and the exit code is 1" with scenarios {
+  with_tool(() => {
+    for number in 0..7 { write_file("home/locked{number}/file", "") }
+    main_host()
+      .run_function(() => for number in 0..7 { file_details.chmod("home/locked{number}", 0) })
+
+    result = run_command("home")
+    expect result.exit_code == 1
+    expect result.stderr == "filefactory: part of the account couldn't be read\n"
+    expect result.stdout.contains("8 100.0%  files seen")
+    expect result.stdout.contains("Couldn't read: 7 folders\n  locked")
+    expect result.stdout.contains("/: access is denied\n  and 2 more\nThe survey is incomplete")
+  })
+}
+
+test "a mount point and hard links are noted, and aren't failures" with scenarios {
+  with_tool(() => {
+    write_file("home/disk/file", "")
+    main_host().edit_disk((edit disk) => disk.mount("home/disk"))
+    main_host().run_function(() => file_details.make_hard_link("home/index.php", "home/again"))
+    result = run_command("home")
+    expect result.exit_code == 0
+    expect result.stdout.contains("Hard links: 2 names")
+    expect result.stdout.contains("Not entered: 1 mount point\n  disk/\n")
+  })
+}
+
+test "it refuses a wrong command line, and what isn't a folder" with scenarios {
   with_tool(() => {
     expect run_command("x")
       == CommandResult { exit_code: 2, stderr: "filefactory: \"x\": no such file or folder\n" }
-    expect run_command("home/a").exit_code == 2
+    for arguments in ["", "home/index.php", "home --limit 0", "home --top 0", "home -l many"] {
+      expect run_command(arguments).exit_code == 2
+    }
+  })
+}
+
+test "a reader that goes away ends the tool with 141" with scenarios {
+  with_tool(() => {
+    process = start_command("home")
+    process.close_output()
+    expect process.wait_for_exit(1m) == 141
   })
 }

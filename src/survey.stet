@@ -10,6 +10,12 @@ pub const usual_rarity = 5000
 
 pub data Survey { counts: Counts, hard_linked: Int, omissions: Omissions }
 
+pub fn Survey.undated(self) -> Int {
+  @counts.families.sum(family => family.tally.ages.undated) + @counts.leftover.ages.undated
+}
+
+pub fn Survey.is_complete(self) -> Bool { @omissions.unreadable.count == 0 and @undated() == 0 }
+
 pub fn run(top: Path, rarity: Size = usual_rarity) -> Survey {
   require rarity >= 1
 

@@ -4,4 +4,4 @@ set -eu
 
 mkdir -p home/b
 touch home/a home/b/c
-"$PROGRAM" home | grep -qx '3 files seen'
+"$PROGRAM" home | grep -q '^3 100.0%  files seen'

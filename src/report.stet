@@ -1,0 +1,142 @@
+// Lays out the report.
+import ./census { Tally }
+import ./forecast { Filling, Gain }
+import ./growth { Growth }
+import ./shapes { Shape }
+import ./summary { Row, Summary }
+import ./survey { Survey }
+import ./walk { Gaps }
+import ./wording { counted, escaped }
+
+pub fn text(found: Survey, top: Int, limit: Int?) -> Text {
+  summed = summary.summarize(found.counts, top)
+  sections = [families(summed), caveats(found), outlook(summed, limit)]
+  sections.filter(lines => not lines.is_empty()).map(lines => lines.join("\n") + "\n").join("\n")
+}
+
+fn families(summed: Summary) -> List<Text> {
+  var lines = List<Text>()
+  for row in summed.rows {
+    lines.append(block(summed.seen, escaped(row.template), row.tally, judgment(row)))
+  }
+
+  lines.append(block(summed.seen, "leftover", summed.leftover, leftover_judgment(summed)))
+  lines.push(heading(summed.seen, summed.seen, "files seen, counting folders and links"))
+  lines
+}
+
+fn heading(seen: Int, count: Int, title: Str) -> Text {
+  width = seen.with_commas().size
+  "{count.with_commas().pad_start(width)} {wording.share(count, seen).pad_start(6)}  {title}"
+}
+
+fn block(seen: Int, title: Str, tally: Tally, judged: Str) -> List<Text> {
+  var lines: List<Text> = [heading(seen, tally.count(), title)]
+  if tally.count() > 0 {
+    indent = " ".repeat(heading(seen, 0, "").size)
+    lines.push(indent + judged)
+    lines.push(indent + dates(tally))
+    for path in tally.sample_paths() { lines.push("{indent}e.g. {escaped(path)}") }
+  }
+
+  lines + [""]
+}
+
+fn judgment(row: Row) -> Text {
+  Growth { finding, pace } = row.growth
+  gain = if finding.verdict is :growing { ", by {wording.pace(pace)}" } else { "" }
+  "{finding.verdict.text}{gain}: {finding.text}"
+}
+
+fn leftover_judgment(summed: Summary) -> Text {
+  pace = summed.leftover_gain.expected
+  "smaller families and lone files{if pace > 0 { ", gaining {wording.pace(pace)}" } else { "" }}"
+}
+
+fn dates(tally: Tally) -> Text {
+  var facts = List<Text>()
+  if tally.ages.past.span is some(span) {
+    facts.push("newest {wording.age(span.newest)} old, oldest {wording.age(span.oldest)}")
+  }
+
+  if tally.ages.future > 0 {
+    facts.push("{tally.ages.future.with_commas()} dated in the future")
+  }
+
+  if tally.ages.undated > 0 {
+    facts.push("{tally.ages.undated.with_commas()} with no date")
+  }
+
+  facts.join(", ")
+}
+
+fn caveats(found: Survey) -> List<Text> {
+  var lines = List<Text>()
+  if found.hard_linked > 0 {
+    lines.push(
+      "Hard links: {counted(found.hard_linked, "name")}, each counted as a file. "
+        + "Fewer slots may be in use."
+    )
+  }
+
+  lines.append(gap_lines("Not entered", "mount point", found.omissions.mounts))
+  lines.append(gap_lines("Couldn't read", "folder", found.omissions.unreadable))
+  if found.undated() > 0 {
+    lines.push("Couldn't examine: {counted(found.undated(), "file")}")
+  }
+
+  if not found.is_complete() {
+    lines.push("The survey is incomplete, so there may be more files and growth than it shows.")
+  }
+
+  lines
+}
+
+fn gap_lines(title: Str, noun: Str, gaps: Gaps) -> List<Text> {
+  if gaps.count == 0 { return [] }
+  var lines: List<Text> = ["{title}: {counted(gaps.count, noun)}"]
+  for gap in gaps.examples {
+    path = if gap.trail.names.is_empty() { "./" } else { escaped(Shape.of_folder(gap.trail).path) }
+    lines.push(match gap.cause {
+      :mounted => "  {path}"
+      :unreadable(reason) => "  {path}: {reason}"
+    })
+  }
+
+  if gaps.count > gaps.examples.size {
+    lines.push("  and {(gaps.count - gaps.examples.size).with_commas()} more")
+  }
+
+  lines
+}
+
+fn outlook(summed: Summary, limit: Int?) -> List<Text> {
+  Gain { expected, worst } = summed.gain
+  var lines: List<Text> = [
+    if expected == 0 {
+      "The account doesn't seem to be growing."
+    } else {
+      "The account gains {wording.pace(expected)}."
+    },
+  ]
+
+  slots = limit else return lines + ["To see how long a higher limit would last, add --limit N."]
+  likely = forecast.filling(summed.seen, slots, expected)
+  earliest = forecast.filling(summed.seen, slots, worst)
+  lines.push("A limit of {counted(slots, "file")} {fills(likely)}.")
+  if earliest != likely {
+    lines.push("If the steady families aren't held in check after all, it {fills(earliest)}.")
+  }
+
+  lines
+}
+
+fn fills(filling: Filling) -> Text {
+  match filling {
+    :already_full => "is already full"
+    :not_filling => "wouldn't fill"
+    :after_days(0) => "would fill within a day"
+    :after_days(days) if days > 36_500 => "would last over a century"
+    :after_days(days) => "would fill in {counted(Int(days), "day")}"
+  }
+}
