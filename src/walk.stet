@@ -155,8 +155,13 @@ fn Walker.enter(edit self, parent: Level, name: [u8], visit: fn(Trail, [File])) 
 
 // A folder is modified whenever a file comes or goes, so a busy old one would look new. One that
 // was restored from a backup has the opposite trouble, so the earlier of its dates is the better.
+// Some disk images leave the creation time at zero.
 fn folder_date(modified: Moment, created: Moment) -> Moment {
-  if modified > Clock.now() { modified } else { min(modified, created) }
+  if modified > Clock.now() or created == Moment.epoch() {
+    modified
+  } else {
+    min(modified, created)
+  }
 }
 
 fn Walker.open(edit self, parent: Level, name: [u8], device: Int, trail: Trail) -> OpenFile? {

@@ -93,6 +93,11 @@ test "a folder has the earlier of its dates, unless it's dated in the future" {
   expect folder_date(modified: now + 1h, created: now - 5h) == now + 1h
 }
 
+test "a creation time that was never set isn't a folder's date" {
+  now = Clock.now()
+  expect folder_date(modified: now, created: Moment.epoch()) == now
+}
+
 test "a trail stops growing in a deep tree" {
   make(["{"d/".repeat(40)}file"])
   var deepest = Trail {}
