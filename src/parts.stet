@@ -112,7 +112,20 @@ fn identifier_end(name: [u8], start: Size) -> Size? {
   end = name.skip(start, alphanumerics)
   run = name[start..end]
   if is_timestamp(run) { return none }
-  if randomness.looks_hexadecimal(run) or randomness.looks_random(run) { end } else { none }
+  is_identifier =
+    randomness.looks_hexadecimal(run) or randomness.looks_random(run) or looks_like_mkstemp(run)
+  if is_identifier { end } else { none }
+}
+
+// The C library draws six letters and digits, too few to judge by their pairs. But few words have a
+// capital in the middle, unless they're all capitals. Letters and then digits may be a counter.
+fn looks_like_mkstemp(run: [u8]) -> Bool {
+  if run.size != 6 { return false }
+  word_end = run.skip(0, letters)
+  is_counter = word_end < run.size and run.skip(word_end, digits) == run.size
+  run[1..].any(byte => byte is 'A'..='Z')
+    and not run.all(byte => byte is 'A'..='Z')
+    and not is_counter
 }
 
 // 20270106T123045Z has enough odd pairs to pass for random.

@@ -43,6 +43,8 @@ test marked {
   "1767657600.M20046P2137.mail,S=4061:2,"  => "<n>.<random>.mail,S=<n>:<n>,"
   "phpBanana"                              => "<random>"
   "tmpa_banana.txt"                        => "<random>.txt"
+  "img.ILhnea"                             => "img.<random>"
+  "IMG123.JPG"                             => "IMG<n>.JPG"
   "ff/"                                    => "<hex>/"
   "x/"                                     => "<random>/"
   "07/"                                    => "<n>/"
@@ -70,6 +72,7 @@ table Maker | prefix: Str | alphabet: Str                      | size: Size | ex
   laravel   | ""          | base62                             | 40         | "<random>"      | 0
   mktemp    | "tmp."      | base62                             | 10         | "<random>"      | 0
   upload    | "php"       | base62                             | 6          | "<random>"      | 0
+  mkstemp   | "img."      | base62                             | 6          | "img.<random>"  | 50
   short     | "lock."     | base62                             | 8          | "lock.<random>" | 30
   lowercase | "job_"      | "abcdefghijklmnopqrstuvwxyz"       | 16         | "job_<random>"  | 30
   base64    | "file_"     | base64                             | 22         | "file_<random>" | 30
