@@ -1,7 +1,82 @@
 #!/bin/sh
-# Runs the built program, $PROGRAM, on a real file system. It starts in an empty folder.
+# Runs the built program, $PROGRAM, on the awkward things that only a real file system has. It
+# starts in an empty folder.
 set -eu
 
-mkdir -p home/b
-touch home/a home/b/c
-"$PROGRAM" home | grep -q '^3 100.0%  files seen'
+expect_text() {
+  grep -qF -- "$1" out || { echo "expected '$1' in: $(cat out)"; exit 1; }
+}
+
+# The total is what find counts, and the lines above it add up to that.
+expect_true_total() {
+  expected=$(find "$1" -mindepth 1 -printf . | wc -c)
+  tr -d , < out | awk -v expected="$expected" '
+    $2 ~ /%$/ { if (/files seen/) seen = $1; else sum += $1 }
+    END { exit !(seen == expected && sum == expected) }
+  ' || { echo "expected $expected files in: $(cat out)"; exit 1; }
+}
+
+snapshot() { find home -printf '%p %T@ %C@ %s %m\n' | sort; }
+
+mkdir empty
+"$PROGRAM" empty --limit 10 > out
+expect_true_total empty
+
+# Hostile names, special files, links and extreme dates.
+mkdir home outside
+touch outside/secret
+for number in $(seq 20); do
+  touch "home/$(printf 'bad\377\033[2J\n9 9%% forged')-$number"
+  touch -d "$((number * 3)) days ago" "home/job-$number.log"
+done
+touch -d '2400-01-01' home/job-21.log
+touch -d '1902-01-01' home/job-22.log
+mkfifo home/pipe
+ln -s ../outside home/link
+ln -s nowhere home/dangling
+snapshot > before
+"$PROGRAM" home --limit 1000 > out
+expect_true_total home
+expect_text 'bad\xff\x1b[2J\x0a9 9% forged-<n>'
+expect_text '1 dated in the future'
+snapshot | cmp - before
+
+# The account's own folder may be named by a link.
+ln -s home account
+"$PROGRAM" account > out
+expect_true_total home
+
+# A chain of folders that's longer than any path may be, and than the limit on open files.
+python3 -c '
+import os
+for name in ["deep"] + ["backup"] * 900:
+    os.mkdir(name)
+    os.chdir(name)
+'
+(ulimit -n 64 && "$PROGRAM" deep > out)
+expect_true_total deep
+expect_text '/backup/<more>/backup/'
+rm -r deep
+
+# Files come and go during the survey, and its counts still agree with each other.
+mkdir busy
+python3 -c '
+import os, time
+stop, number = time.time() + 3, 0
+while time.time() < stop:
+    os.mkdir(f"busy/job{number}")
+    open(f"busy/job{number}/state", "w").close()
+    if number >= 500:
+        os.remove(f"busy/job{number - 500}/state")
+        os.rmdir(f"busy/job{number - 500}")
+    number += 1
+' &
+for _ in $(seq 100); do
+  "$PROGRAM" busy > out
+  tr -d , < out | awk '
+    $2 ~ /%$/ { if (/files seen/) seen = $1; else sum += $1 }
+    /in the future/ { is_wrong = 1 }
+    END { exit is_wrong || seen != sum }
+  ' || { cat out; exit 1; }
+done
+wait $!

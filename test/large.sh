@@ -1,0 +1,41 @@
+#!/bin/sh
+# Surveys one giant folder, in which a family is mixed with as many names that have nothing in
+# common. FILES sets the number of each. Memory must be about the same as for a small folder.
+set -eu
+
+fill() {
+  python3 - "$1" "$2" <<'PYTHON'
+import os, sys, time
+folder, size = sys.argv[1], int(sys.argv[2])
+os.mkdir(folder)
+os.chdir(folder)
+now = time.time()
+marks = str.maketrans("0123456789", "!#%&(),;@~")
+for number in range(size):
+    session = f"sess_{os.urandom(16).hex()}"
+    os.mknod(session)
+    date = now - (number % 100) * 86400
+    os.utime(session, (date, date))
+    os.mknod(f"note{str(number).translate(marks)}")
+PYTHON
+}
+
+# Prints the most memory that the survey held, in kilobytes.
+survey() { /usr/bin/time -f %M "$PROGRAM" "$1" 2>&1 > out; }
+
+expect_text() {
+  tr -d , < out | grep -qF -- "$1" || { echo "expected '$1' in: $(cat out)"; exit 1; }
+}
+
+size=${FILES:-150000}
+fill small 10000
+fill large "$size"
+small_memory=$(survey small)
+large_memory=$(survey large)
+expect_text "$size  50.0%  sess_<hex>"
+expect_text "growing unchecked by $((size / 100)) files a day"
+expect_text "$size  50.0%  leftover"
+expect_text "$((2 * size)) 100.0%  files seen"
+
+echo "memory: $small_memory KB for 20000 files, $large_memory KB for $((2 * size))"
+[ "$large_memory" -le $((small_memory + 2000)) ]
