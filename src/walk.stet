@@ -5,8 +5,9 @@ import io
 import system { FsError, OpenFile }
 import unix
 
-// A trail names only this many folders, so that its size doesn't depend on the tree's depth.
+// Every family keeps a few paths, so a trail has to stay short however deep the tree is.
 const max_trail_names = 24
+const max_trail_bytes = 500
 
 // Once this many subfolders are waiting, they're visited before more of their parent is read.
 const max_waiting_subfolders = 1000
@@ -17,7 +18,9 @@ const max_gap_examples = 5
 pub data Trail { names: List<List<u8>> = [], is_cut: Bool = false }
 
 fn Trail.below(self, name: [u8]) -> Trail {
-  if @names.size >= max_trail_names { return Trail { ..self, is_cut: true } }
+  has_room =
+    @names.size < max_trail_names and @names.sum(each => each.size) + name.size <= max_trail_bytes
+  if @is_cut or not has_room { return Trail { ..self, is_cut: true } }
   Trail { names: @names + [copy name] }
 }
 

@@ -107,3 +107,10 @@ test "a trail stops growing in a deep tree" {
 
   expect deepest.is_cut and deepest.names.size == 24
 }
+
+test "long names cut a trail sooner, and it stays cut" {
+  long = "x".repeat(250)
+  expect not Trail {}.below(long).below(long).is_cut
+  expect Trail {}.below(long).below("a").below(long).below("b")
+    == Trail { names: [long.bytes, "a"], is_cut: true }
+}
