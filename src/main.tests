@@ -96,6 +96,7 @@ test "it says so if the limit is full already, or would never fill" with scenari
     expect run_command("home -l 2").stdout.ends_with("A limit of 2 files wouldn't fill.\n")
     expect run_command("home").stdout.ends_with("add --limit N.\n")
     make_account()
+    expect run_command("home -l 101").stdout.ends_with("it would fill within a day.\n")
     expect run_command("home -l 9223372036854775807").stdout.ends_with("over a century.\n")
   })
 }
@@ -112,6 +113,16 @@ test "a folder that can't be read is named, and the exit code is 1" with scenari
     expect result.stdout.contains("8 100.0%  files seen")
     expect result.stdout.contains("Couldn't read: 7 folders\n  locked")
     expect result.stdout.contains("/: access is denied\n  and 2 more\nThe survey is incomplete")
+  })
+}
+
+test "a file that can't be examined is counted, and the exit code is 1" with scenarios {
+  with_tool(() => {
+    main_host().edit_disk((edit disk) => { disk.denied = ["home/index.php"] })
+    result = run_command("home")
+    expect result.exit_code == 1
+    expect result.stdout.contains("1 with no date\n")
+      and result.stdout.contains("examine: 1 file\n")
   })
 }
 

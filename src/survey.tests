@@ -1,3 +1,4 @@
+import io
 import system { FakeDisk }
 
 with Fs, Disk, FileInfo, FileControl = FakeDisk.new()
@@ -47,4 +48,16 @@ test "the samples are the same whatever the order of the listing" {
   for number in reverse 0..30 { Fs.files["down/job{number}"] = [] }
   samples = run("up").counts.families[0].tally.sample_paths()
   expect samples.size == 3 and samples == run("down").counts.families[0].tally.sample_paths()
+}
+
+test "whichever call fails, a survey that says it's complete has seen and dated every file" {
+  for number in 0..4 { Fs.files["top/folder{number % 2}/job{number}"] = [] }
+  expect run("top").counts.seen == 6
+
+  Fs.failing_calls = [each(0..50)]
+  found = run("top") catch io.Error { path: "top", .. } { return }
+  dated = found.counts.leftover.ages.past.count
+  expect found.is_complete() == (found.counts.seen == 6 and dated == 6)
+    // It failed to confirm a folder's end.
+    or (dated == 6 and found.omissions.unreadable.count == 1)
 }

@@ -114,3 +114,21 @@ test "long names cut a trail sooner, and it stays cut" {
   expect Trail {}.below(long).below("a").below(long).below("b")
     == Trail { names: [long.bytes, "a"], is_cut: true }
 }
+
+test "a bind mount on the same disk isn't entered either" {
+  make(["bound/a"])
+  FileInfo.id_of.answer_next(:ok(unix.FileIdentity { mount: 1, created: none }))
+  FileInfo.id_of.answer_next(:ok(unix.FileIdentity { mount: 2, created: none }))
+  result = walked()
+  expect result.paths == ["bound/"] and result.omissions.mounts.count == 1
+}
+
+test "a busy old folder is dated by its creation" {
+  make(["shard/a"])
+  FileInfo.id_of.answer_next(:ok(unix.FileIdentity { mount: 1, created: none }))
+  for _ in 0..2 {
+    FileInfo.id_of.answer_next(:ok(unix.FileIdentity { mount: 1, created: 5_000_000_000 }))
+  }
+
+  expect walked().files[0] == File { name: "shard", is_folder: true, date: Moment.from_seconds(5) }
+}

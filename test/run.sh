@@ -22,6 +22,11 @@ mkdir empty
 "$PROGRAM" empty --limit 10 > out
 expect_true_total empty
 
+code=0
+"$PROGRAM" empty > /dev/full 2> out || code=$?
+[ "$code" = 3 ]
+expect_text 'the report was lost'
+
 # Hostile names, special files, links and extreme dates.
 mkdir home outside
 touch outside/secret
