@@ -13,3 +13,31 @@
 5. The forecast never promises more days than the measured growth allows.
 6. The survey changes nothing in the account, and never leaves it by a link or a mount.
 7. If part of the account couldn't be read, the report says so.
+
+## Other rules
+**Counting**
+- Everything below the top folder counts as a file, including folders, links and mount points. A folder's name ends with a slash.
+- A family needs at least 10 files, and more than 1 in 5,000 of the account's. Its files may be in many folders, if those share a template too.
+- Beyond `--top`, any family with a tenth of the account's growth is listed too. The rest join the leftover, and still count in the forecast.
+- A file that vanishes before it's examined isn't counted. One that can't be examined is counted with no date, and makes the survey incomplete.
+- In a tree that's both deep and branching, the system's limit on open files may be reached. The folders that this keeps closed are reported as unreadable.
+
+**Templates**
+- A template's parts are `<date>`, `<n>`, `<hex>`, `<uuid>` and `<random>`. A part that's the same throughout a family is shown as it is.
+- Counters, hashes, random text and dates with no separators can stand for each other, and the widest kind names the part.
+- A folder's name of one or two characters, or of up to four hex digits, is taken for a cache's shard.
+- Past 24 folders or 500 bytes, the rest of a path's folders are shown as `<more>`, and don't tell families apart.
+- Bytes that aren't safe to print are shown as `\xNN`. The three samples are a fair draw, and the same in each run.
+
+**Ages and verdicts**
+- A file's age is from when it was last modified, so one that's rewritten looks new. A folder's is from its creation, if that's earlier and it isn't dated in the future.
+- A family is abandoned once it has been silent for 14 days, and for over twice its longest pause in the last 128. A factory that a full account has blocked for that long looks the same.
+- An active family with a file that's 35 days old is growing, unless it gains under 5% a year. Then it's steady, though its gain stays in the forecast.
+- A younger one is growing if it has over half of the account's files that are dated in the past, or if the newer half of its life has over twice the files of the older, and at least 20. Otherwise it's steady. So is one that has been quiet for longer than it was active, unless it has over half of those files.
+- A family with no date in the past isn't judged.
+- The pace is that of the four weeks up to the family's newest file. If its last days brought at least 20 files, and over twice as many as any such stretch before, the pace is theirs. No stretch is shorter than a day.
+- The files that are in no family are judged together, as if they were one.
+
+**The forecast**
+- It assumes that today's pace goes on, starts from the files seen, and rounds days down.
+- The earliest case adds the pace of every steady family, and is shown only if it differs.
