@@ -8,7 +8,7 @@
 ## Rules that must always hold
 1. The families' counts and the leftover count add up exactly to the files seen.
 2. Memory stays bounded, however many files a folder holds.
-3. A file dated in the future is counted, but its date never feeds a growth rate.
+3. A file dated in the future is counted, but never feeds a growth rate: the verdicts and the growth are what they would be without it.
 4. A large family is never missed or undercounted, wherever its files come in the listing.
 5. The forecast never promises more days than the measured growth allows.
 6. The survey changes nothing in the account, and never leaves it by a link or a mount.
@@ -17,7 +17,7 @@
 ## Other rules
 **Counting**
 - Everything below the top folder counts as a file, including folders, links and mount points. A folder's name ends with a slash.
-- A family needs at least 10 files, and more than 1 in 5,000 of the account's. Its files may be in many folders, if those share a template too.
+- A family needs at least 10 files, and more than 1 in 5,000 of the account's. It's enough if that holds among the files that are dated in the past. Its files may be in many folders, if those share a template too.
 - Beyond `--top`, any family with a tenth of the account's growth is listed too. The rest join the leftover, and still count in the forecast.
 - A file that vanishes before it's examined isn't counted. One that can't be examined is counted with no date, and makes the survey incomplete.
 - In a tree that's both deep and branching, the system's limit on open files may be reached. The folders that this keeps closed are reported as unreadable.
@@ -34,7 +34,7 @@
 - A family is abandoned once it has been silent for 14 days, and for over twice its longest pause in the last 128. A factory that a full account has blocked for that long looks the same.
 - An active family with a file that's 35 days old is growing, unless it gains under 5% a year. Then it's steady, though its gain stays in the forecast.
 - A younger one is growing if it has over half of the account's files that are dated in the past, or if the newer half of its life has over twice the files of the older, and at least 20. Otherwise it's steady. So is one that has been quiet for longer than it was active, unless it has over half of those files.
-- A family with no date in the past isn't judged.
+- A family is judged only if its files that are dated in the past would be a family by themselves, among the account's such files. Otherwise it's listed as not judged, and those files are judged with the ones that are in no family.
 - The pace is that of the four weeks up to the family's newest file. If its last days brought at least 20 files, and over twice as many as any such stretch before, the pace is theirs. No stretch is shorter than a day.
 - The files that are in no family are judged together, as if they were one.
 

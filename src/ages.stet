@@ -27,7 +27,7 @@ fn History.add(edit self, age: Duration) {
   if age / day < history_days { @by_day[age / day] += 1 }
 }
 
-fn History.absorb(edit self, other: History) {
+pub fn History.absorb(edit self, other: History) {
   @count += other.count
   if other.span is some(span) { @span = span.joined(@span) }
   for days, count in other.by_day { @by_day[days] += count }

@@ -1,13 +1,11 @@
 // Counts files exactly, under the families on a shortlist or else as leftovers.
 import xxh
-import ./ages { Ages }
+import ./ages { Ages, History }
+import ./past { Past, is_large }
 import ./shapes { Shape, Template }
 import ./shortlist { Key }
 
 const max_samples = 3
-
-// Fewer files than this aren't a family, however small the account is.
-const min_family_size = 10
 
 // The samples are the paths with the lowest hashes. That makes them a fair draw, and the same in
 // every run.
@@ -89,31 +87,39 @@ pub fn Census.add(edit self, file: Shape, date: Moment?, now: Moment) {
   }
 }
 
+// The ages of each family that has a file dated in the past.
+fn Census.histories(self) -> List<History> {
+  @families.map((_, family) => family.tally.ages.past).filter(history => history.count > 0)
+}
+
 pub type Counts {
   pub readonly seen: Size,
   pub readonly families: List<Family>,
   pub readonly leftover: Tally,
+  pub readonly past: Past,
 }
   claim @families.sum(family => family.tally.count()) + @leftover.count() == @seen
 
-// Keeps the families that have more than one file in `rarity`. Whether a smaller one made the
-// shortlist depends on the order of the listing, so they all join the leftovers.
+// Keeps the families that have more than one in `rarity` of the files, or of those that are dated
+// in the past. Whether a smaller one made the shortlist depends on the order of the listing, so
+// they all join the leftovers.
 pub fn Census.finish(self, rarity: Int) -> Counts {
   claim result.seen == @seen
 
+  dated = Past.of(@histories(), @leftover.ages.past, rarity)
   var families = List<Family>(), leftover = copy @leftover
   candidates = @families.values()
   for at, family in candidates {
     invariant families.sum(kept => kept.tally.count()) + leftover.count()
       == candidates[..at].sum(done => done.tally.count()) + @leftover.count()
 
-    count = family.tally.count()
-    if count >= min_family_size and count * rarity > @seen {
+    if is_large(family.tally.count(), @seen, rarity)
+        or dated.is_judged_alone(family.tally.ages.past) {
       families.push(family)
     } else {
       leftover.absorb(family.tally)
     }
   }
 
-  Counts { seen: @seen, families, leftover }
+  Counts { seen: @seen, families, leftover, past: dated }
 }

@@ -28,6 +28,7 @@ pub table Finding | verdict: Verdict | accumulates: Bool | text: Str {
   turning_over    | :steady          | false             | "it has no old files, so they seem to be cleaned up"
   one_burst       | :steady          | false             | "it came in one burst, and has been quiet since"
   silent          | :abandoned       | false             | "its files have stopped coming"
+  few_dates       | :unknown         | false             | "few of its files have a usable date, so those are judged with the leftover"
   no_dates        | :unknown         | false             | "none of its files has a usable date"
 }
 

@@ -89,6 +89,22 @@ test "files from the future take up slots, but add nothing to the pace" with sce
   })
 }
 
+test "a file from the future that completes a family leaves the growth as it was" with scenarios {
+  with_tool(() => {
+    for name in "index.php about blog contact help home jobs news shop team".words() {
+      make(name, day * 400)
+    }
+
+    for days in 0..9 { make("job{days}.log", day * days) }
+    expect run_command("home").stdout.contains("The account gains 9 files in four weeks.\n")
+
+    make("job9.log", -day * 365)
+    output = run_command("home").stdout
+    expect output.contains("The account gains 9 files in four weeks.\n")
+    expect output.contains("10  50.0%  job<n>.log\n           not judged: few of its files have")
+  })
+}
+
 test "it says so if the limit is full already, or would never fill" with scenarios {
   with_tool(() => {
     make("index.php", day * 400)

@@ -20,13 +20,9 @@ pub type Summary {
 pub fn summarize(counts: Counts, top: Int) -> Summary {
   claim result.seen == counts.seen
 
-  account_size =
-    counts.families.sum(family => family.tally.ages.past.count) + counts.leftover.ages.past.count
-  judged = judge_families(counts, account_size)
-
-  // The leftovers may hide a factory whose names weren't recognized, so they're judged too.
+  judged = judge_families(counts)
   var leftover = copy counts.leftover
-  var leftover_gain = Gain.of(growth.judge(leftover.ages.past, account_size))
+  var leftover_gain = Gain.of(counts.past.judge_pool())
   gain = Gain {
     expected: judged.sum(row => Gain.of(row.growth).expected) + leftover_gain.expected,
     worst: judged.sum(row => row.growth.pace) + leftover_gain.worst,
@@ -60,13 +56,13 @@ pub fn summarize(counts: Counts, top: Int) -> Summary {
 }
 
 // The largest comes first.
-fn judge_families(counts: Counts, account_size: Int) -> List<Row> {
+fn judge_families(counts: Counts) -> List<Row> {
   claim result.sum(row => row.tally.count()) == counts.families.sum(family => family.tally.count())
 
   var rows = counts.families.map(family => Row {
     template: family.template.bytes(),
     tally: family.tally,
-    growth: growth.judge(family.tally.ages.past, account_size),
+    growth: counts.past.judge(family.tally.ages.past),
   })
 
   rows.sort_by(row => (-row.tally.count(), row.template[..]))

@@ -5,10 +5,10 @@ import ./walk { Trail }
 
 const now = Moment.from_seconds(1_800_000_000)
 
-// One file on each day, going back from `newest` days ago.
+// One file on each day, going back from `newest` days ago. A negative age is in the future.
 data Daily { prefix: Str, size: Int, newest: Int }
 
-fn counts_of(families: [Daily]) -> Counts {
+fn counts_of(families: [Daily], rarity: Int = 1000) -> Counts {
   var census = Census.new(families.map(each => shape_of("{each.prefix}0").key))
   for family in families {
     for number in 0..family.size {
@@ -17,7 +17,7 @@ fn counts_of(families: [Daily]) -> Counts {
     }
   }
 
-  census.finish(rarity: 1000)
+  census.finish(rarity)
 }
 
 fn shape_of(name: Str) -> Shape { Shape.of_folder(Trail {}).child(name, is_folder: false) }
@@ -52,4 +52,48 @@ test "leftovers that are growing count too" {
   few = [Daily { prefix: "few", size: 9, newest: 0 }, Daily { prefix: "old", size: 1, newest: 99 }]
   summary = summarize(counts_of(few), top: 1)
   expect summary.rows.is_empty() and summary.gain == Gain { expected: 9, worst: 9 }
+}
+
+fn from_the_future(prefix: Str, size: Int) -> Daily { Daily { prefix, size, newest: -1000 } }
+
+test "files from the future don't hide that a young family is most of the account" {
+  young = Daily { prefix: "young", size: 15, newest: 0 }
+  summary = summarize(counts_of([young, from_the_future(each("young", "skewed"), 30)]), top: 10)
+  expect summary.rows.any(row => row.growth == Growth { finding: :taking_over, pace: 15 })
+  expect summary.gain == Gain { expected: 15, worst: 15 }
+}
+
+test "a family that files from the future outnumber is still judged alone" {
+  live = Daily { prefix: "live", size: 12, newest: 0 }
+  old = Daily { prefix: "old", size: 9, newest: 400 }
+  summary = summarize(counts_of([live, old, from_the_future("skewed", 40)], rarity: 2), top: 10)
+  expect templates(summary) == ["skewed<n>", "live<n>"]
+  expect summary.rows[1].growth == Growth { finding: :taking_over, pace: 12 }
+}
+
+type Prefix = job | mail | order | photo
+type Batch { prefix: Prefix, size: BatchSize, newest: Newest }
+type BatchSize = Int where 1 <= it <= 14
+type Newest = Int where 0 <= it <= 40
+type Batches = List<Batch> where it.size <= 5
+type Rarity = Int where 1 <= it <= 12
+
+test "files from the future change neither a verdict nor the growth" (
+  dated: Batches,
+  future: Batches,
+  rarity: Rarity,
+) {
+  files =
+    dated.map(each => Daily { prefix: each.prefix.name, size: each.size, newest: each.newest })
+  skewed = future.map(each => from_the_future(each.prefix.name, each.size))
+  before = summarize(counts_of(files, rarity), top: 10)
+  after = summarize(counts_of(skewed + files, rarity), top: 10)
+  expect after.seen == before.seen + future.sum(each => each.size)
+  expect after.gain == before.gain
+  expect verdicts(after) == verdicts(before)
+}
+
+fn verdicts(summary: Summary) -> Map<List<u8>, Growth> {
+  judged = summary.rows.filter(row => row.growth.finding.verdict is not :unknown)
+  Map.of(judged, row => (row.template, row.growth))
 }

@@ -1,0 +1,40 @@
+// Decides which files are judged together. That changes the growth, so it's decided from the files
+// that are dated in the past alone, and this module never learns of any others.
+import ./ages { History }
+import ./growth { Growth }
+
+// Fewer files than this aren't a family, however small the account is.
+const min_family_size = 10
+
+// Whether `count` files are enough for a family, among `total`.
+pub fn is_large(count: Int, total: Int, rarity: Int) -> Bool {
+  count >= min_family_size and count * rarity > total
+}
+
+pub type Past {
+  pub readonly count: Int,
+  pub readonly rarity: Int,
+  pub readonly pool: History,  // all the files but those of the families that are judged alone
+}
+
+pub fn Past.of(families: [History], leftover: History, rarity: Int) -> Past {
+  count = families.sum(family => family.count) + leftover.count
+  var pool = copy leftover
+  for family in families {
+    if not is_large(family.count, count, rarity) { pool.absorb(family) }
+  }
+
+  Past { count, rarity, pool }
+}
+
+pub fn Past.is_judged_alone(self, family: History) -> Bool {
+  is_large(family.count, @count, @rarity)
+}
+
+pub fn Past.judge(self, family: History) -> Growth {
+  if @is_judged_alone(family) { return growth.judge(family, @count) }
+  Growth { finding: if family.count == 0 { :no_dates } else { :few_dates } }
+}
+
+// The pool may hide a factory whose names weren't recognized, so it's judged too.
+pub fn Past.judge_pool(self) -> Growth { growth.judge(@pool, @count) }
