@@ -7,7 +7,9 @@ pub type Shortlist {
   pub readonly capacity: Size,
   pub readonly votes: Map<Key, Int> = Map(),
   pub readonly offered: ProofOnly<List<Key>> = proof_only([]),
-  rounds: Size = 0,  // how often the list has overflowed
+
+  // How often the list has overflowed. No key that's missing from it came more often than this.
+  pub readonly rounds: Size = 0,
 }
   claim @votes.size <= @capacity
   claim every _, votes in @votes { votes >= 1 }

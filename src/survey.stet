@@ -1,9 +1,11 @@
 // Surveys a tree in two walks. The first reads only names, to learn which families are large. The
-// second counts, so the totals agree with each other even if files come and go meanwhile.
+// second counts, so the totals agree with each other even if files come and go meanwhile. Rarely,
+// both have to be made again.
 import ./census { Census, Counts }
+import ./past { is_large }
 import ./shapes { Shape }
 import ./shortlist { Key, Shortlist }
-import ./walk { Omissions }
+import ./walk { Detail, Omissions }
 
 // A family is found if it has more than one file in this many.
 pub const usual_rarity = 5000
@@ -19,7 +21,36 @@ pub fn Survey.is_complete(self) -> Bool { @omissions.unreadable.count == 0 and @
 pub fn run(top: Path, rarity: Size = usual_rarity) -> Survey {
   require rarity >= 1
 
-  var census = Census.new(likely_families(top, rarity)), hard_linked = 0
+  likely = likely_families(top, :names, rarity)
+  found = count(top, likely.keys(), rarity)
+  if not is_large(likely.rounds, found.counts.past.count, rarity) { return found }
+
+  // Names don't show which files are dated in the future. There were enough of those to crowd out
+  // a family that's large among the rest, and missing it would change the growth.
+  dated = likely_families(top, :dates, rarity)
+  count(top, likely.keys() + dated.keys(), rarity)
+}
+
+// If it reads dates, it leaves out the files that aren't dated in the past.
+fn likely_families(top: Path, detail: Detail, rarity: Size) -> Shortlist {
+  require rarity >= 1
+
+  var shortlist = Shortlist.new(rarity - 1)
+  _ = walk.walk(top, detail, (trail, files) => {
+    now = Clock.now()
+    folder = Shape.of_folder(trail)
+    for file in files {
+      if detail is :names or (file.date is some(date) and date <= now) {
+        shortlist.offer(folder.child(file.name, file.is_folder).key)
+      }
+    }
+  })
+
+  shortlist
+}
+
+fn count(top: Path, shortlisted: [Key], rarity: Size) -> Survey {
+  var census = Census.new(shortlisted), hard_linked = 0
   omissions = walk.walk(top, :dates, (trail, files) => {
     // The clock is read after the dates, so a file made during the survey isn't in the future.
     now = Clock.now()
@@ -31,16 +62,4 @@ pub fn run(top: Path, rarity: Size = usual_rarity) -> Survey {
   })
 
   Survey { counts: census.finish(rarity), hard_linked, omissions }
-}
-
-fn likely_families(top: Path, rarity: Size) -> List<Key> {
-  require rarity >= 1
-
-  var shortlist = Shortlist.new(rarity - 1)
-  _ = walk.walk(top, :names, (trail, files) => {
-    folder = Shape.of_folder(trail)
-    for file in files { shortlist.offer(folder.child(file.name, file.is_folder).key) }
-  })
-
-  shortlist.keys()
 }

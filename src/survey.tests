@@ -1,5 +1,9 @@
+import file_details
 import io
 import system { FakeDisk }
+import ./ages { day }
+import ./forecast { Gain }
+import ./summary
 
 with Fs, Disk, FileInfo, FileControl = FakeDisk.new()
 
@@ -60,4 +64,64 @@ test "whichever call fails, a survey that says it's complete has seen and dated 
   expect found.is_complete() == (found.counts.seen == 6 and dated == 6)
     // It failed to confirm a folder's end.
     or (dated == 6 and found.omissions.unreadable.count == 1)
+}
+
+fn make(name: Str, age: Duration) {
+  Fs.files["top/{name}"] = []
+  time = system.FileTime.of(Clock.now() - age)
+  file_details.set_times("top/{name}", time, time)
+}
+
+// No two of these names are in one family.
+fn make_lone_files(first: Int, count: Int, age: Duration) {
+  for number in first..first + count { make("lone{"_".repeat(number)}", age) }
+}
+
+fn gain_of(rarity: Rarity) -> Gain { summary.summarize(run("top", rarity).counts, top: 10).gain }
+
+test "a flood of names from the future doesn't crowd out a family that's growing" {
+  (before, after) = each((0, 60), (30, 30), (60, 0))
+  make_lone_files(0, before, -day)
+  for number in 0..12 { make("job{number}", day * number) }
+  make_lone_files(before, after, -day)
+  make_lone_files(100, 3, day * 400)
+  summed = summary.summarize(run("top", rarity: 2).counts, top: 10)
+  expect summed.rows.map(row => (row.template.utf8_lossy(), row.tally.count(), row.growth.finding))
+    == [("job<n>", 12, :taking_over)]
+  expect summed.seen == 75
+}
+
+type Dated { batch: Batch, newest: Newest }
+type Newest = Int where 0 <= it <= 40
+type FewDated = List<Dated> where it.size <= 4
+type FloodSize = Int where 0 <= it <= 60
+
+test "files from the future leave the growth as it was, whatever their names" (
+  dated: FewDated,
+  future: FewDated,
+  flood: FloodSize,
+  rarity: Rarity,
+) {
+  make("alone", day * 400)
+  make_batches(dated, 0s)
+  before = gain_of(rarity)
+  make_batches(future, -day * 365)
+  make_lone_files(0, flood, -day)
+  expect gain_of(rarity) == before
+}
+
+// Each batch has a file a day, going back from its newest.
+fn make_batches(batches: [Dated], shift: Duration) {
+  for each in batches {
+    Batch { maker, size } = each.batch
+    for days in each.newest..each.newest + size {
+      make("{maker.prefix}{Fs.files.size}{maker.suffix}", day * days + shift)
+    }
+  }
+}
+
+test "an account with no files from the future is walked only twice" {
+  make_lone_files(0, 60, day)
+  _ = run("top", rarity: 2)
+  expect FileInfo.read_names.calls.count(call => call.args.start) == 2
 }
