@@ -27,6 +27,9 @@ pub fn Tally.count(self) -> Int { @ages.count() }
 pub fn Tally.sample_paths(self) -> List<List<u8>> { @samples.map(sample => sample.path).sorted() }
 
 fn Tally.add(edit self, path: [u8], date: Moment?, now: Moment) {
+  claim @count() == old @count() + 1
+  claim if date is some(moment) and moment > now { @ages.past == old @ages.past }
+
   @ages.add(date, now)
   offer_sample(edit @samples, path)
 }
@@ -74,6 +77,9 @@ pub fn Census.add(edit self, file: Shape, date: Moment?, now: Moment) {
     @count_of(key) == (old self).count_of(key) + Int(key == file.key and @is_shortlisted(key))
   }
 
+  // One that's dated in the future changes nothing that growth is estimated from.
+  claim if date is some(moment) and moment > now { @has_same_past(old self) }
+
   @seen += 1
   if edit @families.get(file.key) is some(family) {
     family.template.widen(file)
@@ -82,14 +88,30 @@ pub fn Census.add(edit self, file: Shape, date: Moment?, now: Moment) {
     var tally = Tally {}
     tally.add(file.path, date, now)
     @families[file.key] = Family { template: Template.of(file), tally }
+    prove @families.values() == (old @families).values() + [@families[file.key]]
+    prove histories(@families.values())
+      == histories((old @families).values()) + histories([@families[file.key]])
   } else {
     @leftover.add(file.path, date, now)
   }
 }
 
-// The ages of each family that has a file dated in the past.
+// The ages of those families that have a file dated in the past.
+pub spec fn histories(families: [Family]) -> [History] {
+  families.map(family => family.tally.ages.past).filter(history => history.count > 0)
+}
+
+pub spec fn Census.has_same_past(self, other: Census) -> Bool {
+  histories(@families.values()) == histories(other.families.values())
+    and @leftover.ages.past == other.leftover.ages.past
+}
+
+pub fn Census.past(self, rarity: Int) -> Past { Past.of(@histories(), @leftover.ages.past, rarity) }
+
 fn Census.histories(self) -> List<History> {
-  @families.map((_, family) => family.tally.ages.past).filter(history => history.count > 0)
+  claim result == histories(@families.values())
+
+  @families.values().map(family => family.tally.ages.past).filter(history => history.count > 0)
 }
 
 pub type Counts {
@@ -100,18 +122,25 @@ pub type Counts {
 }
   claim @families.sum(family => family.tally.count()) + @leftover.count() == @seen
 
+pub spec fn judged_alone(families: [Family], dated: Past) -> [History] {
+  histories(families).filter(history => dated.is_judged_alone(history))
+}
+
 // Keeps the families that have more than one in `rarity` of the files, or of those that are dated
 // in the past. Whether a smaller one made the shortlist depends on the order of the listing, so
 // they all join the leftovers.
 pub fn Census.finish(self, rarity: Int) -> Counts {
   claim result.seen == @seen
+  claim result.past == @past(rarity)
+  claim judged_alone(result.families, result.past) == judged_alone(@families.values(), result.past)
 
-  dated = Past.of(@histories(), @leftover.ages.past, rarity)
+  dated = @past(rarity)
   var families = List<Family>(), leftover = copy @leftover
   candidates = @families.values()
   for at, family in candidates {
     invariant families.sum(kept => kept.tally.count()) + leftover.count()
       == candidates[..at].sum(done => done.tally.count()) + @leftover.count()
+    invariant judged_alone(families, dated) == judged_alone(candidates[..at], dated)
 
     if is_large(family.tally.count(), @seen, rarity)
         or dated.is_judged_alone(family.tally.ages.past) {

@@ -18,6 +18,9 @@ pub type Past {
 }
 
 pub fn Past.of(families: [History], leftover: History, rarity: Int) -> Past {
+  claim result.count == families.sum(family => family.count) + leftover.count
+  claim result.rarity == rarity
+
   count = families.sum(family => family.count) + leftover.count
   var pool = copy leftover
   for family in families {
@@ -32,6 +35,8 @@ pub fn Past.is_judged_alone(self, family: History) -> Bool {
 }
 
 pub fn Past.judge(self, family: History) -> Growth {
+  claim if not @is_judged_alone(family) { result.pace == 0 }
+
   if @is_judged_alone(family) { return growth.judge(family, @count) }
   Growth { finding: if family.count == 0 { :no_dates } else { :few_dates } }
 }

@@ -1,7 +1,9 @@
 // Chooses the families to report, and adds up their growth.
-import ./census { Counts, Tally }
+import ./census { Census, Counts, Family, Tally }
 import ./forecast { Gain }
 import ./growth { Growth }
+import ./past { Past }
+import ./shapes { Shape }
 
 pub data Row { template: List<u8>, tally: Tally, growth: Growth }
 
@@ -19,6 +21,12 @@ pub type Summary {
 // Lists the `top` largest families, and any other that has a tenth of the account's growth.
 pub fn summarize(counts: Counts, top: Int) -> Summary {
   claim result.seen == counts.seen
+
+  // The growth comes from the files that are dated in the past, and from nothing else.
+  claim result.gain.worst
+    == worst_gain(counts.families, counts.past) + counts.past.judge_pool().pace
+  claim result.gain.expected
+    == expected_gain(counts.families, counts.past) + Gain.of(counts.past.judge_pool()).expected
 
   judged = judge_families(counts)
   var leftover = copy counts.leftover
@@ -55,16 +63,52 @@ pub fn summarize(counts: Counts, top: Int) -> Summary {
   Summary { seen: counts.seen, rows, leftover, leftover_gain, gain }
 }
 
+spec fn worst_gain(families: [Family], dated: Past) -> Int {
+  census.judged_alone(families, dated).sum(history => dated.judge(history).pace)
+}
+
+spec fn expected_gain(families: [Family], dated: Past) -> Int {
+  census.judged_alone(families, dated).sum(history => Gain.of(dated.judge(history)).expected)
+}
+
 // The largest comes first.
 fn judge_families(counts: Counts) -> List<Row> {
   claim result.sum(row => row.tally.count()) == counts.families.sum(family => family.tally.count())
+  claim result.sum(row => row.growth.pace) == worst_gain(counts.families, counts.past)
+  claim result.sum(row => Gain.of(row.growth).expected)
+    == expected_gain(counts.families, counts.past)
 
-  var rows = counts.families.map(family => Row {
-    template: family.template.bytes(),
-    tally: family.tally,
-    growth: counts.past.judge(family.tally.ages.past),
-  })
+  var rows = List<Row>()
+  for at, family in counts.families {
+    invariant rows.sum(row => row.growth.pace) == worst_gain(counts.families[..at], counts.past)
+    invariant rows.sum(row => Gain.of(row.growth).expected)
+      == expected_gain(counts.families[..at], counts.past)
+
+    rows.push(Row {
+      template: family.template.bytes(),
+      tally: family.tally,
+      growth: counts.past.judge(family.tally.ages.past),
+    })
+  }
 
   rows.sort_by(row => (-row.tally.count(), row.template[..]))
   rows
+}
+
+// Counting a file from the future leaves the account's growth exactly as it was. Nothing calls
+// this: it states that rule for the prover.
+pub fn future_file_is_ignored(
+  counted: Census,
+  file: Shape,
+  date: Moment,
+  now: Moment,
+  rarity: Int,
+  top: Int,
+) -> Bool {
+  require date > now
+  claim result
+
+  var more = copy counted
+  more.add(file, date, now)
+  summarize(more.finish(rarity), top).gain == summarize(counted.finish(rarity), top).gain
 }
