@@ -43,16 +43,30 @@ pub fn Tally.absorb(edit self, other: Tally) {
 
 pub data Family { template: Template, tally: Tally }
 
+// How many of the files with these keys are in the family of `key`.
+pub spec fn members(files: [Key], key: Key) -> Int { files.count(each => each == key) }
+
+pub spec fn is_large_among(files: [Key], key: Key, rarity: Int) -> Bool {
+  members(files, key) >= 10 and members(files, key) * rarity > files.size
+}
+
 pub type Census {
   pub readonly seen: Size = 0,
+  pub readonly counted: ProofOnly<List<Key>> = proof_only([]),  // each file's key
   unseen_keys: Set<Key>,
   families: Map<Key, Family> = Map(),
   leftover: Tally = Tally {},
 }
   claim @families.values().sum(family => family.tally.count()) + @leftover.count() == @seen
+  claim @counted.size == @seen
+  claim every key in @unseen_keys { not @families.has(key) and members(@counted, key) == 0 }
+  claim every key, family in @families {
+    family.template.key() == key and family.tally.count() == members(@counted, key)
+  }
 
 pub fn Census.new(shortlisted: [Key]) -> Census {
   claim result.seen == 0 and result.key_count() <= shortlisted.size
+  claim every key in shortlisted { result.is_shortlisted(key) }
 
   Census { unseen_keys: Set.of(shortlisted) }
 }
@@ -69,6 +83,7 @@ pub spec fn Census.count_of(self, key: Key) -> Int {
 
 pub fn Census.add(edit self, file: Shape, date: Moment?, now: Moment) {
   claim @seen == old @seen + 1
+  claim @counted == old @counted + [file.key]
   claim @key_count() == old @key_count()
 
   // A shortlisted family gets every file of its own, and no other.
@@ -81,6 +96,7 @@ pub fn Census.add(edit self, file: Shape, date: Moment?, now: Moment) {
   claim if date is some(moment) and moment > now { @has_same_past(old self) }
 
   @seen += 1
+  @counted = proof_only(@counted + [file.key])
   if edit @families.get(file.key) is some(family) {
     family.template.widen(file)
     family.tally.add(file.path, date, now)
@@ -119,8 +135,19 @@ pub type Counts {
   pub readonly families: List<Family>,
   pub readonly leftover: Tally,
   pub readonly past: Past,
+  pub readonly counted: ProofOnly<List<Key>>,
 }
   claim @families.sum(family => family.tally.count()) + @leftover.count() == @seen
+  claim @counted.size == @seen
+
+  // No family is undercounted, or overcounted.
+  claim every family in @families {
+    family.tally.count() == members(@counted, family.template.key())
+  }
+
+pub spec fn has_family(families: [Family], key: Key) -> Bool {
+  any family in families { family.template.key() == key }
+}
 
 pub spec fn judged_alone(families: [Family], dated: Past) -> [History] {
   histories(families).filter(history => dated.is_judged_alone(history))
@@ -130,7 +157,13 @@ pub spec fn judged_alone(families: [Family], dated: Past) -> [History] {
 // in the past. Whether a smaller one made the shortlist depends on the order of the listing, so
 // they all join the leftovers.
 pub fn Census.finish(self, rarity: Int) -> Counts {
-  claim result.seen == @seen
+  claim result.seen == @seen and result.counted == @counted
+  claim every key: Key {
+    if @is_shortlisted(key) and is_large_among(@counted, key, rarity) {
+      has_family(result.families, key)
+    }
+  }
+
   claim result.past == @past(rarity)
   claim judged_alone(result.families, result.past) == judged_alone(@families.values(), result.past)
 
@@ -141,6 +174,15 @@ pub fn Census.finish(self, rarity: Int) -> Counts {
     invariant families.sum(kept => kept.tally.count()) + leftover.count()
       == candidates[..at].sum(done => done.tally.count()) + @leftover.count()
     invariant judged_alone(families, dated) == judged_alone(candidates[..at], dated)
+    invariant every kept in families {
+      kept.tally.count() == members(@counted, kept.template.key())
+    }
+
+    invariant every done in candidates[..at] {
+      if is_large_among(@counted, done.template.key(), rarity) {
+        has_family(families, done.template.key())
+      }
+    }
 
     if is_large(family.tally.count(), @seen, rarity)
         or dated.is_judged_alone(family.tally.ages.past) {
@@ -150,5 +192,5 @@ pub fn Census.finish(self, rarity: Int) -> Counts {
     }
   }
 
-  Counts { seen: @seen, families, leftover, past: dated }
+  Counts { seen: @seen, families, leftover, past: dated, counted: @counted }
 }

@@ -6,6 +6,9 @@ import ./survey
 // The survey only looks.
 claim never uses files except [files.read]
 
+// It looks for every family that has more than one file in 5,000.
+claim before survey.run(_, rarity) { rarity == 5000 }
+
 type Positive = Int where it >= 1, "must be at least 1"
 
 // Finds the families of files that are using up an account's file slots.

@@ -70,13 +70,19 @@ fn Slot.widen(edit self, first: [u8], text: [u8]) {
 // little harm to mistake "php8" or "xmlrpc" for one that might.
 pub type Template { first: Shape, slots: List<Slot> }
 
+pub spec fn Template.key(self) -> [u8] { @first.key }
+
 pub fn Template.of(take first: Shape) -> Template {
+  claim result.key() == old first.key
+
   slots = first.parts.map(part => Slot.of(first.text_of(part), part.kind))
   Template { first, slots }
 }
 
 // Takes in another member, which has to have the same key as the first.
 pub fn Template.widen(edit self, member: Shape) {
+  claim @key() == old @key()
+
   for index, part in @first.parts {
     @slots[index].widen(@first.text_of(part), member.text_of(member.parts[index]))
   }

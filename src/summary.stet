@@ -22,6 +22,13 @@ pub type Summary {
 pub fn summarize(counts: Counts, top: Int) -> Summary {
   claim result.seen == counts.seen
 
+  // A family is left out only if there are `top` rows that are at least as large.
+  claim every family in counts.families {
+    result.rows.any(row => row.tally == family.tally)
+      or (result.rows.size >= top
+        and every rank in 0..top { result.rows[rank].tally.count() >= family.tally.count() })
+  }
+
   // The growth comes from the files that are dated in the past, and from nothing else.
   claim result.gain.worst
     == worst_gain(counts.families, counts.past) + counts.past.judge_pool().pace
@@ -50,6 +57,8 @@ pub fn summarize(counts: Counts, top: Int) -> Summary {
         + leftover_gain.worst
         + judged[rank..].sum(each => each.growth.pace)
       == gain.worst
+    invariant rows.size >= min(rank, top)
+    invariant every at in 0..min(rank, top) { rows[at].tally == judged[at].tally }
 
     row_gain = Gain.of(row.growth)
     if rank < top or (row_gain.expected > 0 and row_gain.expected * 10 >= gain.expected) {
@@ -73,6 +82,11 @@ spec fn expected_gain(families: [Family], dated: Past) -> Int {
 
 // The largest comes first.
 fn judge_families(counts: Counts) -> List<Row> {
+  claim every family in counts.families { result.any(row => row.tally == family.tally) }
+  claim every first in 0..result.size {
+    every later in first..result.size { result[first].tally.count() >= result[later].tally.count() }
+  }
+
   claim result.sum(row => row.tally.count()) == counts.families.sum(family => family.tally.count())
   claim result.sum(row => row.growth.pace) == worst_gain(counts.families, counts.past)
   claim result.sum(row => Gain.of(row.growth).expected)
@@ -80,6 +94,7 @@ fn judge_families(counts: Counts) -> List<Row> {
 
   var rows = List<Row>()
   for at, family in counts.families {
+    invariant every done in counts.families[..at] { rows.any(row => row.tally == done.tally) }
     invariant rows.sum(row => row.growth.pace) == worst_gain(counts.families[..at], counts.past)
     invariant rows.sum(row => Gain.of(row.growth).expected)
       == expected_gain(counts.families[..at], counts.past)

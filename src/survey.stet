@@ -1,7 +1,7 @@
 // Surveys a tree in two walks. The first reads only names, to learn which families are large. The
 // second counts, so the totals agree with each other even if files come and go meanwhile. Rarely,
 // both have to be made again.
-import ./census { Census, Counts }
+import ./census { Census, Counts, has_family, is_large_among }
 import ./past { is_large }
 import ./shapes { Shape }
 import ./shortlist { Key, Shortlist }
@@ -10,7 +10,12 @@ import ./walk { Detail, Omissions }
 // A family is found if it has more than one file in this many.
 pub const usual_rarity = 5000
 
-pub data Survey { counts: Counts, hard_linked: Int, omissions: Omissions }
+pub data Survey {
+  counts: Counts,
+  hard_linked: Int,
+  omissions: Omissions,
+  first_met: ProofOnly<List<Key>>,  // each file's key, as the first walk met it
+}
 
 pub fn Survey.undated(self) -> Int {
   @counts.families.sum(family => family.tally.ages.undated) + @counts.leftover.ages.undated
@@ -21,19 +26,34 @@ pub fn Survey.is_complete(self) -> Bool { @omissions.unreadable.count == 0 and @
 pub fn run(top: Path, rarity: Size = usual_rarity) -> Survey {
   require rarity >= 1
 
+  // A family that's large in both walks is found, in whatever order they meet its files.
+  claim if succeeds {
+    every key: Key {
+      if is_large_among(result.first_met, key, rarity)
+          and is_large_among(result.counts.counted, key, rarity) {
+        has_family(result.counts.families, key)
+      }
+    }
+  }
+
+  // However many files there are, it makes room for a fixed number of families.
+  claim before Shortlist.new(capacity) { capacity < rarity }
+  claim before Census.new(shortlisted) { shortlisted.size < 2 * rarity }
+
   likely = likely_families(top, :names, rarity)
-  found = count(top, likely.keys(), rarity)
+  found = count(top, likely.keys(), rarity, likely.offered)
   if not is_large(likely.rounds, found.counts.past.count, rarity) { return found }
 
   // Names don't show which files are dated in the future. There were enough of those to crowd out
   // a family that's large among the rest, and missing it would change the growth.
   dated = likely_families(top, :dates, rarity)
-  count(top, likely.keys() + dated.keys(), rarity)
+  count(top, likely.keys() + dated.keys(), rarity, likely.offered)
 }
 
 // If it reads dates, it leaves out the files that aren't dated in the past.
 fn likely_families(top: Path, detail: Detail, rarity: Size) -> Shortlist {
   require rarity >= 1
+  claim if succeeds { result.capacity == rarity - 1 }
 
   var shortlist = Shortlist.new(rarity - 1)
   _ = walk.walk(top, detail, (trail, files) => {
@@ -49,17 +69,30 @@ fn likely_families(top: Path, detail: Detail, rarity: Size) -> Shortlist {
   shortlist
 }
 
-fn count(top: Path, shortlisted: [Key], rarity: Size) -> Survey {
+fn count(top: Path, shortlisted: [Key], rarity: Size, first_met: ProofOnly<List<Key>>) -> Survey {
+  claim if succeeds { result.first_met == first_met }
+  claim if succeeds {
+    every key in shortlisted {
+      if is_large_among(result.counts.counted, key, rarity) {
+        has_family(result.counts.families, key)
+      }
+    }
+  }
+
   var census = Census.new(shortlisted), hard_linked = 0
   omissions = walk.walk(top, :dates, (trail, files) => {
+    invariant every key in shortlisted { census.is_shortlisted(key) }
+
     // The clock is read after the dates, so a file made during the survey isn't in the future.
     now = Clock.now()
     folder = Shape.of_folder(trail)
     for file in files {
+      invariant every key in shortlisted { census.is_shortlisted(key) }
+
       census.add(folder.child(file.name, file.is_folder), file.date, now)
       if file.is_hard_linked { hard_linked += 1 }
     }
   })
 
-  Survey { counts: census.finish(rarity), hard_linked, omissions }
+  Survey { counts: census.finish(rarity), hard_linked, omissions, first_met }
 }
