@@ -64,6 +64,9 @@ type Walker { detail: Detail, device: Int, mount: Int?, omissions: Omissions = O
 // Calls `visit` with every file below `top`, in batches that share a folder. It follows no link,
 // and stays on the file system of `top`. Fails only if `top` itself can't be opened.
 pub fn walk(top: Path, detail: Detail, visit: fn(Trail, [File])) -> Omissions {
+  // A folder of folders isn't held whole: at most one batch joins a thousand waiting names.
+  claim before Walker.read_batch(_, level) { level.waiting.size < 1000 }
+
   folder = io.Folder.open_to_read(top)
   device = file_details.metadata_of(folder).device
   var walker = Walker { detail, device, mount: identity_of(folder.handle)?.mount }

@@ -1,6 +1,7 @@
 #!/bin/sh
 # Surveys one giant folder, in which a family is mixed with as many names that have nothing in
-# common. FILES sets the number of each. Memory must be about the same as for a small folder.
+# common, and then a giant folder of folders. FILES and FOLDERS set the numbers. Memory must be about
+# the same as for a small folder.
 set -eu
 
 fill() {
@@ -18,6 +19,12 @@ for number in range(size):
     os.utime(session, (date, date))
     os.mknod(f"note{str(number).translate(marks)}")
 PYTHON
+}
+
+# The names are long, so that holding them all would show.
+fill_with_folders() {
+  mkdir "$1"
+  seq -f "$1/$(printf 'upload-%.0s' $(seq 30))%.0f" "$2" | xargs mkdir
 }
 
 # Prints the most memory that the survey held, in kilobytes.
@@ -38,4 +45,15 @@ expect_text "$size  50.0%  leftover"
 expect_text "$((2 * size)) 100.0%  files seen"
 
 echo "memory: $small_memory KB for 20000 files, $large_memory KB for $((2 * size))"
+[ "$large_memory" -le $((small_memory + 2000)) ]
+
+folders=${FOLDERS:-40000}
+fill_with_folders few 4000
+fill_with_folders many "$folders"
+small_memory=$(survey few)
+large_memory=$(survey many)
+expect_text "$folders 100.0%  upload-upload-"
+expect_text "$folders 100.0%  files seen"
+
+echo "memory: $small_memory KB for 4000 folders, $large_memory KB for $folders"
 [ "$large_memory" -le $((small_memory + 2000)) ]
