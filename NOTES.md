@@ -20,6 +20,8 @@
 - A family needs at least 10 files, and more than 1 in 5,000 of the account's. It's enough if that holds among the files that are dated in the past. Its files may be in many folders, if those share a template too.
 - Beyond `--top`, any family with a tenth of the account's growth is listed too. The rest join the leftover, and still count in the forecast.
 - A file that vanishes before it's examined isn't counted. One that can't be examined is counted with no date, and makes the survey incomplete.
+- A folder that any of the walks couldn't read makes the survey incomplete, since a family in it may have been missed.
+- A family that only becomes large after the first walk has passed may be counted in the leftover.
 - In a tree that's both deep and branching, the system's limit on open files may be reached. The folders that this keeps closed are reported as unreadable.
 
 **Templates**

@@ -23,6 +23,11 @@ Options is cli.Cli {
 }
 
 fn main() -> u8 {
+  // It reports success only for a survey that's complete.
+  claim if result == 0 {
+    every survey.run returned found { found.is_complete() }
+  }
+
   options = cli.read<Options>("filefactory") catch e { return cli.report(e) }
   found = survey.run(options.folder.path()) catch e { return io.report(2, "filefactory: {e}") }
   text = report.text(found, options.top, options.limit)

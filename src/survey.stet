@@ -23,6 +23,12 @@ pub fn Survey.undated(self) -> Int {
 
 pub fn Survey.is_complete(self) -> Bool { @omissions.unreadable.count == 0 and @undated() == 0 }
 
+// A walk that couldn't read a folder may have missed a family there, even if the count could read
+// it.
+fn Survey.allow_for(edit self, earlier: Omissions) {
+  if @omissions.unreadable.count == 0 { @omissions.unreadable = earlier.unreadable }
+}
+
 pub fn run(top: Path, rarity: Size = usual_rarity) -> Survey {
   require rarity >= 1
 
@@ -36,27 +42,36 @@ pub fn run(top: Path, rarity: Size = usual_rarity) -> Survey {
     }
   }
 
+  // It isn't called complete if any of its walks left a gap.
+  claim if succeeds and result.is_complete() {
+    every walk.walk returned omissions { omissions.unreadable.count == 0 }
+  }
+
   // However many files there are, it makes room for a fixed number of families.
   claim before Shortlist.new(capacity) { capacity < rarity }
   claim before Census.new(shortlisted) { shortlisted.size < 2 * rarity }
 
-  likely = likely_families(top, :names, rarity)
-  found = count(top, likely.keys(), rarity, likely.offered)
+  (likely, unlisted) = likely_families(top, :names, rarity)
+  var found = count(top, likely.keys(), rarity, likely.offered)
+  found.allow_for(unlisted)
   if not is_large(likely.rounds, found.counts.past.count, rarity) { return found }
 
   // Names don't show which files are dated in the future. There were enough of those to crowd out
   // a family that's large among the rest, and missing it would change the growth.
-  dated = likely_families(top, :dates, rarity)
-  count(top, likely.keys() + dated.keys(), rarity, likely.offered)
+  (dated, unlisted_again) = likely_families(top, :dates, rarity)
+  var recounted = count(top, likely.keys() + dated.keys(), rarity, likely.offered)
+  recounted.allow_for(found.omissions)
+  recounted.allow_for(unlisted_again)
+  recounted
 }
 
 // If it reads dates, it leaves out the files that aren't dated in the past.
-fn likely_families(top: Path, detail: Detail, rarity: Size) -> Shortlist {
+fn likely_families(top: Path, detail: Detail, rarity: Size) -> (Shortlist, Omissions) {
   require rarity >= 1
-  claim if succeeds { result.capacity == rarity - 1 }
+  claim if succeeds { result.0.capacity == rarity - 1 }
 
   var shortlist = Shortlist.new(rarity - 1)
-  _ = walk.walk(top, detail, (trail, files) => {
+  omissions = walk.walk(top, detail, (trail, files) => {
     now = Clock.now()
     folder = Shape.of_folder(trail)
     for file in files {
@@ -66,7 +81,7 @@ fn likely_families(top: Path, detail: Detail, rarity: Size) -> Shortlist {
     }
   })
 
-  shortlist
+  (shortlist, omissions)
 }
 
 fn count(top: Path, shortlisted: [Key], rarity: Size, first_met: ProofOnly<List<Key>>) -> Survey {

@@ -125,3 +125,18 @@ test "an account with no files from the future is walked only twice" {
   _ = run("top", rarity: 2)
   expect FileInfo.read_names.calls.count(call => call.args.start) == 2
 }
+
+test "whichever call fails, a survey that says it's complete has found the family" {
+  for number in 0..10 { Fs.files["top/queue/job{number}"] = [] }
+  Fs.failing_calls = [each(0..40)]
+  found = run("top") catch io.Error { path: "top", .. } { return }
+  expect found.counts.families.map(family => family.tally.count()) == [10]
+    or not found.is_complete()
+}
+
+test "a folder that only the first walk couldn't read is reported" {
+  for number in 0..10 { Fs.files["top/job{number}"] = [] }
+  FileInfo.read_names.answer_next(:failed(:other))
+  found = run("top")
+  expect found.counts.seen == 10 and found.omissions.unreadable.count == 1
+}
