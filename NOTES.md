@@ -4,6 +4,7 @@
 - **What does "steady" mean?** Here it means that a family's size holds still. One that gains files at a constant pace and never loses any is growing unchecked.
 - **Is a young family being cleaned up, or has it only just begun?** File ages can't tell the two apart. So the forecast also gives the earliest case, in which nothing is cleaned up.
 - **Are hard links one file or several?** Each name is counted, since remembering which were seen would take memory for each. The report says how many there were, and the forecast errs early.
+- **Does it have to run on Linux before 5.8?** Those systems don't tell mounts apart, so there it goes by the device alone, and enters a bind mount from the same disk.
 
 ## Rules that must always hold
 1. The families' counts and the leftover count add up exactly to the files seen.
@@ -21,6 +22,7 @@
 - Beyond `--top`, any family with a tenth of the account's growth is listed too. The rest join the leftover, and still count in the forecast.
 - A file that vanishes before it's examined isn't counted. One that can't be examined is counted with no date, and makes the survey incomplete.
 - A folder that any of the walks couldn't read makes the survey incomplete, since a family in it may have been missed.
+- A folder whose mount can't be read isn't entered, and is reported as unreadable. If it's the top folder, the survey doesn't start.
 - A family that only becomes large after the first walk has passed may be counted in the leftover.
 - In a tree that's both deep and branching, the system's limit on open files may be reached. The folders that this keeps closed are reported as unreadable.
 

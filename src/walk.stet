@@ -39,7 +39,7 @@ pub type Detail = names | dates
 pub data Gap { trail: Trail, cause: Cause }
 pub type Cause = mounted | unreadable(FsError)
 
-pub data Gaps { count: Int = 0, examples: List<Gap> = [] }
+pub data Gaps { count: Size = 0, examples: List<Gap> = [] }
 
 fn Gaps.add(edit self, trail: Trail, cause: Cause) {
   @count += 1
@@ -47,6 +47,8 @@ fn Gaps.add(edit self, trail: Trail, cause: Cause) {
 }
 
 pub data Omissions { mounts: Gaps = Gaps {}, unreadable: Gaps = Gaps {} }
+
+spec fn Omissions.count(self) -> Int { @mounts.count + @unreadable.count }
 
 // A folder that's being read.
 type Level {
@@ -61,20 +63,41 @@ fn Level.is_done(self) -> Bool { @is_listed and @waiting.is_empty() }
 
 type Walker { detail: Detail, device: Int, mount: Int?, omissions: Omissions = Omissions {} }
 
+spec fn is_gap(answer: FileInfo.read_names) -> Bool {
+  answer is :failed(reason) and reason is not :missing
+}
+
 // Calls `visit` with every file below `top`, in batches that share a folder. It follows no link,
-// and stays on the file system of `top`. Fails only if `top` itself can't be opened.
+// and stays on the file system of `top`. Fails only if `top` itself can't be opened or examined.
 pub fn walk(top: Path, detail: Detail, visit: fn(Trail, [File])) -> Omissions {
   // A folder of folders isn't held whole: at most one batch joins a thousand waiting names.
   claim before Walker.read_batch(_, level) { level.waiting.size < 1000 }
 
+  // It never asks about what a link points to.
+  claim before FileInfo.stat(_, follow) { not follow }
+
+  // If a folder couldn't be listed to its end, the result says so.
+  claim if succeeds {
+    every FileInfo.read_names returned answer { not is_gap(answer) or result.unreadable.count > 0 }
+  }
+
   folder = io.Folder.open_to_read(top)
   device = file_details.metadata_of(folder).device
-  var walker = Walker { detail, device, mount: identity_of(folder.handle)?.mount }
+  mount = mount_of(folder.handle) catch reason { fail folder.error("", reason) }
+  var walker = Walker { detail, device, mount }
   var levels: List<Level> = [Level { handle: folder.into_handle(), trail: Trail {} }]
 
   while levels.pop() is some(popped) {
+    invariant every FileInfo.read_names returned answer {
+      not is_gap(answer) or walker.omissions.unreadable.count > 0
+    }
+
     var level = popped
     while not level.is_listed and level.waiting.size < max_waiting_subfolders {
+      invariant every FileInfo.read_names returned answer {
+        not is_gap(answer) or walker.omissions.unreadable.count > 0
+      }
+
       files = walker.read_batch(edit level)
       visit(level.trail, files)
     }
@@ -92,6 +115,11 @@ pub fn walk(top: Path, detail: Detail, visit: fn(Trail, [File])) -> Omissions {
 
 // Returns the next files in the folder, apart from its subfolders, which it leaves waiting.
 fn Walker.read_batch(edit self, edit level: Level) -> List<File> {
+  claim @omissions.unreadable.count >= old @omissions.unreadable.count
+  claim every FileInfo.read_names returned answer {
+    not is_gap(answer) or @omissions.unreadable.count > 0
+  }
+
   entries = match FileInfo.read_names(level.handle, not level.is_started) {
     :ok(batch) => batch
     :failed(reason) => {
@@ -151,7 +179,7 @@ fn Walker.enter(edit self, parent: Level, name: [u8], visit: fn(Trail, [File])) 
 
   var file = described(name, metadata)
   handle = if file.is_folder { @open(parent, name, metadata.device, trail) } else { none }
-  if handle is some(opened) and identity_of(opened)?.created is some(nanos) {
+  if handle is some(opened) and creation_of(opened) is some(nanos) {
     file.date = folder_date(metadata.modified.moment(), system.FileTime.from_nanos(nanos).moment())
   }
 
@@ -171,6 +199,22 @@ fn folder_date(modified: Moment, created: Moment) -> Moment {
 }
 
 fn Walker.open(edit self, parent: Level, name: [u8], device: Int, trail: Trail) -> OpenFile? {
+  // A folder is entered only if it's on the top folder's device and mount.
+  claim if result is not none {
+    device == old @device and last mount_of returned mount and mount == old @mount
+  }
+
+  // One that isn't entered is noted, unless it has been removed.
+  claim result is not none
+    or @omissions.count() == old @omissions.count() + 1
+    or Disk.open returned :failed(:missing)
+    or FileInfo.id_of returned :failed(:missing)
+
+  // A failure never passes for a mount point.
+  claim if Disk.open returned :failed(_) or mount_of failed _ {
+    @omissions.mounts.count == old @omissions.mounts.count
+  }
+
   if device == @device {
     // The slash refuses anything but a folder, in case the name has just been given to a file.
     handle = match Disk.open(parent.handle.below(concat([name, "/"])), :read, :default) {
@@ -181,8 +225,13 @@ fn Walker.open(edit self, parent: Level, name: [u8], device: Int, trail: Trail) 
       }
     }
 
+    mount = mount_of(handle) catch reason {
+      @note_failure(trail, reason)
+      return none
+    }
+
     // A bind mount may have the same device, and show files that are also counted elsewhere.
-    if identity_of(handle)?.mount == @mount { return handle }
+    if mount == @mount { return handle }
   }
 
   @omissions.mounts.add(trail, :mounted)
@@ -194,6 +243,16 @@ fn Walker.note_failure(edit self, trail: Trail, reason: FsError) {
   if reason is not :missing { @omissions.unreadable.add(trail, :unreadable(reason)) }
 }
 
-fn identity_of(handle: OpenFile) -> unix.FileIdentity? {
-  if FileInfo.id_of(handle) is :ok(identity) { identity } else { none }
+// Returns none if the system doesn't tell mounts apart, as before Linux 5.8.
+fn mount_of(handle: OpenFile) -> Int? {
+  match FileInfo.id_of(handle) {
+    :ok(identity) => identity.mount
+    :unsupported => none
+    :failed(reason) => fail reason
+  }
+}
+
+// In nanoseconds since 1970. A folder can do without this, since it has another date.
+fn creation_of(handle: OpenFile) -> Int? {
+  if FileInfo.id_of(handle) is :ok(identity) { identity.created } else { none }
 }

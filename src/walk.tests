@@ -132,3 +132,36 @@ test "a busy old folder is dated by its creation" {
 
   expect walked().files[0] == File { name: "shard", is_folder: true, date: Moment.from_seconds(5) }
 }
+
+test "a folder whose mount can't be read is a gap, and doesn't pass for a mount point" {
+  make(["unsure/a"])
+  FileInfo.id_of.answer_next(:ok(unix.FileIdentity { mount: 1, created: none }))
+  FileInfo.id_of.answer_next(:failed(:other))
+  result = walked()
+  expect result.paths == ["unsure/"] and result.omissions.mounts.count == 0
+  expect result.omissions.unreadable.examples
+    == [Gap { trail: Trail {}.below("unsure"), cause: :unreadable(:other) }]
+}
+
+test "the walk doesn't start if the top folder's mount can't be read" {
+  make(["a/b"])
+  FileInfo.id_of.answer_next(:failed(:other))
+  expect walked() fails io.Error { reason: :other, .. }
+}
+
+test "a folder that vanishes before it's entered is no gap" {
+  make(["gone/a"])
+  FileInfo.stat.answer_next(:failed(:missing))
+  result = walked()
+  expect result.paths == [] and result.omissions == Omissions {}
+}
+
+test "a name that's swapped during the walk never leads out of the account" {
+  make(["a/b", "a/c/d"])
+  Fs.simulate_swap_attack("top", each(0..36))
+  detail = each(Detail.all)
+  _ = walked(detail) catch io.Error { path: "top", .. } { return }
+
+  // The disk itself fails the test if a link is followed.
+  expect Fs.open_count() == 0
+}

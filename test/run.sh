@@ -63,6 +63,23 @@ expect_true_total deep
 expect_text '/backup/<more>/backup/'
 rm -r deep
 
+# A folder keeps trading places with a link that leads out of the account.
+mkdir -p swapped/folder
+ln -s ../outside swapped/link
+python3 -c '
+import ctypes, time
+libc, here, exchange = ctypes.CDLL(None), -100, 2
+stop = time.time() + 2
+while time.time() < stop:
+    assert libc.renameat2(here, b"swapped/folder", here, b"swapped/link", exchange) == 0
+' &
+for _ in $(seq 300); do
+  # A folder that turns into a link as it's opened is reported as unreadable.
+  "$PROGRAM" swapped > out 2> errors || grep -q "couldn't be read" errors
+  expect_text '2 100.0%  files seen'
+done
+wait $!
+
 # Files come and go during the survey, and its counts still agree with each other.
 mkdir busy
 python3 -c '
