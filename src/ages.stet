@@ -18,6 +18,21 @@ pub type History {
   pub readonly span: Span? = none,
   pub readonly by_day: [Size; history_days] = [0; history_days],  // by age in whole days
 }
+  claim (@span is none) == (@count == 0)
+
+  // No file is newer than the newest, or older than the oldest.
+  claim every days in 0..history_days {
+    @by_day[days] == 0 or (@span is some(span) and span.newest / day <= days <= span.oldest / day)
+  }
+
+// Whether `whole` runs from the newer of two spans' newest files to the older of their oldest.
+spec fn is_joined(whole: Span?, first: Span?, second: Span?) -> Bool {
+  one = first else return whole == second
+  other = second else return whole == first
+  whole is some(both)
+    and both.newest == min(one.newest, other.newest)
+    and both.oldest == max(one.oldest, other.oldest)
+}
 
 fn History.add(edit self, age: Duration) {
   require age >= 0s
@@ -28,6 +43,10 @@ fn History.add(edit self, age: Duration) {
 }
 
 pub fn History.absorb(edit self, other: History) {
+  claim @count == old @count + other.count
+  claim is_joined(@span, old @span, other.span)
+  claim every days in 0..history_days { @by_day[days] == (old @by_day)[days] + other.by_day[days] }
+
   @count += other.count
   if other.span is some(span) { @span = span.joined(@span) }
   for days, count in other.by_day { @by_day[days] += count }
@@ -51,7 +70,19 @@ pub fn Ages.add(edit self, date: Moment?, now: Moment) {
     @future == old @future + 1 and identical(@past, old @past)
   }
 
+  claim if date is none { @undated == old @undated + 1 and identical(@past, old @past) }
+
+  // Any other is recorded under its age, and no other.
   claim if date is some(moment) and moment <= now { @past.count == old @past.count + 1 }
+  claim if date is some(moment) and moment <= now {
+    every days in 0..history_days {
+      @past.by_day[days] == (old @past).by_day[days] + Int(days == (now - moment) / 24h)
+    }
+  }
+
+  claim if date is some(moment) and moment <= now {
+    is_joined(@past.span, old @past.span, Span { newest: now - moment, oldest: now - moment })
+  }
 
   match date {
     none => @undated += 1

@@ -7,7 +7,9 @@ pub data Gain { expected: Size = 0, worst: Size = 0 } where expected <= worst
 
 pub fn Gain.of(growth: Growth) -> Gain {
   claim result.worst == growth.pace
-  claim if growth.finding.verdict is :growing { result.expected == growth.pace }
+  claim if growth.finding.verdict is :growing or growth.finding.accumulates {
+    result.expected == growth.pace
+  }
 
   Gain { expected: if growth.finding.accumulates { growth.pace } else { 0 }, worst: growth.pace }
 }

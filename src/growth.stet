@@ -51,6 +51,9 @@ pub fn judge(history: History, account_size: Int) -> Growth {
     result.pace >= history.by_day[span.newest / day..span.newest / day + 28].sum()
   }
 
+  // However it's judged, no file from the last two weeks is left out of its pace.
+  claim result.pace >= history.by_day[..14].sum()
+
   span = history.span else return Growth { finding: :no_dates }
   (newest_day, oldest_day) = (span.newest / day, span.oldest / day)
 

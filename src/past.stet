@@ -21,9 +21,18 @@ pub fn Past.of(families: [History], leftover: History, rarity: Int) -> Past {
   claim result.count == families.sum(family => family.count) + leftover.count
   claim result.rarity == rarity
 
+  // Each file is judged once: with its family, or else in the pool.
+  claim result.pool.count
+      + families.filter(family => result.is_judged_alone(family)).sum(family => family.count)
+    == result.count
+
   count = families.sum(family => family.count) + leftover.count
   var pool = copy leftover
-  for family in families {
+  for at, family in families {
+    invariant pool.count
+        + families[..at].filter(done => is_large(done.count, count, rarity)).sum(done => done.count)
+      == families[..at].sum(done => done.count) + leftover.count
+
     if not is_large(family.count, count, rarity) { pool.absorb(family) }
   }
 

@@ -8,6 +8,8 @@ import ./survey { Survey }
 import ./walk { Gaps }
 import ./wording { counted, escaped }
 
+const max_century_days = 36_525
+
 pub fn text(found: Survey, top: Int, limit: Int?) -> Text {
   summed = summary.summarize(found.counts, top)
   sections = [families(summed), caveats(found), outlook(summed, limit)]
@@ -111,6 +113,11 @@ fn gap_lines(title: Str, noun: Str, gaps: Gaps) -> List<Text> {
 }
 
 fn outlook(summed: Summary, limit: Int?) -> List<Text> {
+  // A forecast starts from every file seen, and goes at no less than the account's pace.
+  claim before forecast.filling(files, slots, pace) {
+    files == summed.seen and limit == slots and pace >= summed.gain.expected
+  }
+
   Gain { expected, worst } = summed.gain
   var lines: List<Text> = [
     if expected == 0 {
@@ -136,7 +143,7 @@ fn fills(filling: Filling) -> Text {
     :already_full => "is already full"
     :not_filling => "wouldn't fill"
     :after_days(0) => "would fill within a day"
-    :after_days(days) if days > 36_500 => "would last over a century"
+    :after_days(days) if days > max_century_days => "would last over a century"
     :after_days(days) => "would fill in {counted(Int(days), "day")}"
   }
 }
