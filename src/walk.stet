@@ -166,6 +166,8 @@ fn described(name: [u8], metadata: unix.Metadata) -> File {
 
 // Visits a subfolder as a file of its parent's, and opens it if its contents belong to the survey.
 fn Walker.enter(edit self, parent: Level, name: [u8], visit: fn(Trail, [File])) -> Level? {
+  claim @omissions.unreadable.count >= old @omissions.unreadable.count
+
   trail = parent.trail.below(name)
   metadata = match FileInfo.stat(parent.handle.entry(name), false) {
     :ok(found) => found
