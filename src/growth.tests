@@ -46,6 +46,16 @@ test "a family is abandoned after two weeks of silence, or two of its own pauses
   expect judged([Run { size: 9, newest: 61, oldest: 400, step: 30 }]).finding == :silent
 }
 
+test "a stray older file doesn't bring a flood that has stopped back to life" {
+  flood = Run { size: 2000, newest: 60, oldest: 61 }
+  expect judged([flood, Run { size: 1, newest: 95, oldest: 96 }]) == Growth { finding: :silent }
+}
+
+test "an update ten weeks ago is spread over those weeks, and isn't expected daily" {
+  install = Run { size: 300, newest: 120, oldest: 121 }
+  expect judged([Run { size: 700, newest: 70, oldest: 71 }, install]).pace == 280
+}
+
 test "a level family with no old files is steady" {
   expect judged([Run { size: 50, oldest: each(1, 2, 7, 35) }])
     == Growth { finding: :turning_over, pace: 1400 }
