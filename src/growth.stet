@@ -54,6 +54,13 @@ pub fn judge(history: History, account_size: Int) -> Growth {
   // However it's judged, no file from the last two weeks is left out of its pace.
   claim result.pace >= history.by_day[..14].sum()
 
+  // One that has been silent for two weeks isn't said to gain more than all its recorded files,
+  // either in four weeks or, but for rounding, in as long as it has been silent.
+  claim if history.span is some(span) and span.newest >= day * 14 {
+    result.pace <= history.by_day.sum()
+      and (result.pace - 1) * (span.newest / day) < history.by_day.sum() * 28
+  }
+
   span = history.span else return Growth { finding: :no_dates }
   (newest_day, oldest_day) = (span.newest / day, span.oldest / day)
 

@@ -56,6 +56,28 @@ test "an update ten weeks ago is spread over those weeks, and isn't expected dai
   expect judged([Run { size: 700, newest: 70, oldest: 71 }, install]).pace == 280
 }
 
+type Silence = Int where 14 <= it <= 130
+type Days = Int where 1 <= it <= 60
+type Strays = List<Days> where it.size <= 9
+
+test "a flood that has stopped is abandoned, whatever few files came before it" (
+  silence: Silence,
+  length: Days,
+  strays: Strays,
+) {
+  start = silence + length
+  flood = Run { size: 100, newest: silence, oldest: start }
+  earlier = strays.map(days => Run { size: 1, newest: start + days, oldest: start + days + 1 })
+  expect judged(earlier + [flood]) == Growth { finding: :silent }
+}
+
+test "a regular job is growing at no less than its average, on any day of its cycle" (step: Days) {
+  for newest in 0..step {
+    growth = judged([Run { size: 30, newest, oldest: 200, step }])
+    expect growth.finding == :piling_up and growth.pace >= 30 * 28 / step
+  }
+}
+
 test "a level family with no old files is steady" {
   expect judged([Run { size: 50, oldest: each(1, 2, 7, 35) }])
     == Growth { finding: :turning_over, pace: 1400 }
