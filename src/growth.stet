@@ -66,11 +66,10 @@ pub fn judge(history: History, account_size: Int) -> Growth {
 
   // Time is counted back from the newest file, since a full account stops its factories too.
   days = history.by_day[min(newest_day, history_days)..]
-  if newest_day >= min_abandoned_days and newest_day > 2 * longest_pause(days) {
-    return Growth { finding: :silent }
-  }
+  is_silent = newest_day >= min_abandoned_days
+  if is_silent and newest_day > 2 * longest_pause(days) { return Growth { finding: :silent } }
 
-  pace = pace_of(days)
+  pace = if is_silent { silent_pace(days, newest_day) } else { pace_of(days) }
   active_days = oldest_day - newest_day
   finding: Finding = if oldest_day >= max_kept_days {
     if is_trickle(pace, history.count) { :trickling } else { :piling_up }
@@ -87,16 +86,24 @@ pub fn judge(history: History, account_size: Int) -> Growth {
   Growth { finding, pace }
 }
 
-// The most days between one day with files and the next.
+// The most days between one day with files and the next. The wait from a few stray files to ten
+// times as many says nothing of a family's rhythm.
 fn longest_pause(days: [Size]) -> Int {
   var longest = 0, previous = 0
   for at, count in days {
     if count == 0 { continue }
+    if 10 * days[at..].sum() < days[..at].sum() { break }
     longest = max(longest, at - previous)
     previous = at
   }
 
   longest
+}
+
+// A family that's waiting for its next batch has one no more often than it has now waited.
+fn silent_pace(days: [Size], silent_days: Int) -> Size {
+  latest = days.first_items(pace_days).sum()
+  if silent_days <= pace_days { latest } else { (latest * pace_days).ceil_div(silent_days) }
 }
 
 // The pace of the last four weeks, or that of a surge at their end, which they would dilute.
