@@ -105,6 +105,19 @@ test "a file from the future that completes a family leaves the growth as it was
   })
 }
 
+test "a young flood that writes two files a job is growing" with scenarios {
+  with_tool(() => {
+    make("index.php", day * 400)
+    for number in 0..20 {
+      for suffix in ["out", "err"] { make("job{number}.{suffix}", 12h * number) }
+    }
+
+    output = run_command("home --limit 441").stdout
+    expect output.count("growing unchecked, by 2 files a day") == 2
+    expect output.ends_with("A limit of 441 files would fill in 100 days.\n")
+  })
+}
+
 test "it says so if the limit is full already, or would never fill" with scenarios {
   with_tool(() => {
     make("index.php", day * 400)
