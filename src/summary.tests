@@ -54,6 +54,39 @@ test "leftovers that are growing count too" {
   expect summary.rows.is_empty() and summary.gain == Gain { expected: 9, worst: 9 }
 }
 
+type NameCount = Int where 1 <= it <= 6
+type YoungDays = Int where 20 <= it <= 34
+
+test "a young flood is growing if it's most of the account, however many names it uses" (
+  names: NameCount,
+  days: YoungDays,
+) {
+  prefixes = ["job", "out", "error", "lock", "state", "log"]
+  flood = prefixes[..names].map(prefix => Daily { prefix, size: days, newest: 0 })
+  (others, expected) = each((names * days - 1, names * 28), (names * days, 0))
+  counts = counts_of(flood + [Daily { prefix: "old", size: others, newest: 400 }])
+  expect summarize(counts, top: 10).gain == Gain { expected, worst: names * 28 }
+}
+
+test "a small young family beside a flood is still steady" {
+  flood = Daily { prefix: "job", size: 30, newest: 0 }
+  summary = summarize(counts_of([flood, Daily { prefix: "session", size: 10, newest: 0 }]), top: 10)
+  expect summary.rows.map(row => row.growth.finding) == [:taking_over, :turning_over]
+}
+
+test "the families of an account that has just been copied in aren't one flood" {
+  age = each(3h, day * 3)
+  prefixes = ["mail", "order", "photo"]
+  var census = Census.new(prefixes.map(prefix => shape_of("{prefix}0").key))
+  for prefix in prefixes {
+    for number in 0..30 {
+      census.add(shape_of("{prefix}{number}"), now - age - 1m * number, now)
+    }
+  }
+
+  expect summarize(census.finish(1000), top: 10).gain.expected == 0
+}
+
 fn from_the_future(prefix: Str, size: Int) -> Daily { Daily { prefix, size, newest: -1000 } }
 
 test "files from the future don't hide that a young family is most of the account" {
