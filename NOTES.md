@@ -38,6 +38,7 @@
 - A family is abandoned once it has been silent for 14 days, and for over twice its longest pause in the last 128. A pause doesn't count if those days had over ten times as many files after it as before. A factory that a full account has blocked for that long looks the same.
 - An active family with a file that's 35 days old is growing, unless it gains under 5% a year. Then it's steady, though its gain stays in the forecast.
 - A younger one is growing if it has over half of the account's files that are dated in the past, or if the newer half of its life has over twice the files of the older, and at least 20. Otherwise it's steady. So is one that has been quiet for longer than it was active, unless it has over half of those files.
+- Toward that half, a young family also counts the other young ones of up to twice its size, since one job may make several files. That leaves out any that has been silent for 14 days, or that came within a day and has been quiet for longer than that took.
 - A family is judged only if its files that are dated in the past would be a family by themselves, among the account's such files. Otherwise it's listed as not judged, and those files are judged with the ones that are in no family.
 - The pace is that of the four weeks up to the family's newest file. If its last days brought at least 20 files, and over twice as many as any such stretch before, the pace is theirs. No stretch is shorter than a day.
 - A family that has been silent for 14 days, and isn't abandoned, has just the files of those four weeks as its pace. They're spread over the silence, if that's longer.

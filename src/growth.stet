@@ -34,8 +34,18 @@ pub table Finding | verdict: Verdict | accumulates: Bool | text: Str {
 
 pub data Growth { finding: Finding, pace: Size = 0 }
 
-// `account_size` is the number of files in the whole account that are dated in the past.
-pub fn judge(history: History, account_size: Int) -> Growth {
+// Whether a family may be part of a flood that has only just begun. One that came within a day, and
+// has been quiet for longer than that took, is more likely to have been copied in.
+pub fn may_be_new_flood(history: History) -> Bool {
+  history.span is some(span)
+    and span.newest < day * min_abandoned_days
+    and span.oldest < day * max_kept_days
+    and span.oldest - span.newest >= min(span.newest, day)
+}
+
+// `account_size` is the number of files in the whole account that are dated in the past, and
+// `companions` is how many of those are in other families that may be part of the same flood.
+pub fn judge(history: History, account_size: Int, companions: Int = 0) -> Growth {
   // A family that has had a file lately is never written off.
   claim if history.span is some(span) and span.newest < day * 14 {
     result.finding.verdict is :growing | :steady
@@ -73,7 +83,7 @@ pub fn judge(history: History, account_size: Int) -> Growth {
   active_days = oldest_day - newest_day
   finding: Finding = if oldest_day >= max_kept_days {
     if is_trickle(pace, history.count) { :trickling } else { :piling_up }
-  } else if 2 * history.count > account_size {
+  } else if 2 * (history.count + companions) > account_size {
     :taking_over
   } else if newest_day > active_days {
     :one_burst

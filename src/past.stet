@@ -15,6 +15,7 @@ pub type Past {
   pub readonly count: Int,
   pub readonly rarity: Int,
   pub readonly pool: History,  // all the files but those of the families that are judged alone
+  flood_sizes: List<Size>,     // of the families that are judged alone, and may be a new flood
 }
 
 pub fn Past.of(families: [History], leftover: History, rarity: Int) -> Past {
@@ -36,7 +37,10 @@ pub fn Past.of(families: [History], leftover: History, rarity: Int) -> Past {
     if not is_large(family.count, count, rarity) { pool.absorb(family) }
   }
 
-  Past { count, rarity, pool }
+  flood_sizes = families
+    .filter(family => is_large(family.count, count, rarity) and growth.may_be_new_flood(family))
+    .map(family => family.count)
+  Past { count, rarity, pool, flood_sizes }
 }
 
 pub fn Past.is_judged_alone(self, family: History) -> Bool {
@@ -46,8 +50,15 @@ pub fn Past.is_judged_alone(self, family: History) -> Bool {
 pub fn Past.judge(self, family: History) -> Growth {
   claim if not @is_judged_alone(family) { result.pace == 0 }
 
-  if @is_judged_alone(family) { return growth.judge(family, @count) }
+  if @is_judged_alone(family) { return growth.judge(family, @count, @companions(family)) }
   Growth { finding: if family.count == 0 { :no_dates } else { :few_dates } }
+}
+
+// A job that makes several files starts several families. A much larger family is taken for another
+// job's, so that a flood doesn't carry every small steady family along with it.
+fn Past.companions(self, family: History) -> Int {
+  if not growth.may_be_new_flood(family) { return 0 }
+  @flood_sizes.filter(size => size <= 2 * family.count).sum() - family.count
 }
 
 // The pool may hide a factory whose names weren't recognized, so it's judged too.
