@@ -35,6 +35,11 @@ test template_of {
   "2027-01-06.log 17.log"                   => none
 }
 
+test "two programs that share a folder aren't one family" {
+  expect template_of("phpA7bQx2 tmpk3j9vq_d") is none
+  expect template_of("cache8f14e45fceea167a export5f3a9c1b2d4e6") is none
+}
+
 table Name | text: Str {
   counter  | "7"
   date     | "20270106"
