@@ -1,3 +1,5 @@
+import random
+
 fn shape_of(path: Str) -> Shape {
   var names = path.trim_suffix("/").split('/').map(name => copy name.bytes)
   name = names.pop() else panic("a path has a name")
@@ -38,6 +40,44 @@ test template_of {
 test "two programs that share a folder aren't one family" {
   expect template_of("phpA7bQx2 tmpk3j9vq_d") is none
   expect template_of("cache8f14e45fceea167a export5f3a9c1b2d4e6") is none
+}
+
+const hex = "0123456789abcdef"
+const base36 = "0123456789abcdefghijklmnopqrstuvwxyz"
+const base62 = base36 + "ABCDEFGHIJKLMNOPQRSTUVWXYZ"
+
+// Programs that put a word of their own right before the text that they draw.
+table Program | prefix: Str | alphabet: Str | size: Size {
+  php         | "php"       | base62        | 6
+  python      | "tmp"       | base36        | 8
+  mktemp      | "tmp."      | base62        | 10
+  uniqid      | "export"    | hex           | 13
+  md5         | "cache"     | hex           | 32
+  sha1        | "session"   | hex           | 40
+  bare_hash   | ""          | hex           | 32
+}
+
+fn keys_of(program: Program) -> List<List<u8>> {
+  var rng = random.new(1)
+  List.filled_by(500, _ => {
+    drawn = List.filled_by(program.size, _ => program.alphabet[rng.below(program.alphabet.size)])
+    shape_of("{program.prefix}{drawn.utf8_lossy()}").key
+  })
+}
+
+test "nearly all of a program's names are one family, and none is in another program's" {
+  var taken = Set<List<u8>>()
+  for program in Program.all {
+    keys = keys_of(program)
+    expect keys.any(key => keys.count(other => other == key) >= 495)
+    expect not keys.any(key => taken.has(key))
+    taken.extend(keys)
+  }
+}
+
+test "a counter after a word is in one family, however long it gets" (number: Size) {
+  word = each("cache", "upload", "export", "tmp", "php")
+  expect shape_of("{word}{number}").key == shape_of("{word}1").key
 }
 
 table Name | text: Str {
