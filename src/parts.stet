@@ -11,6 +11,9 @@ const hex_digits = ascii_set("0123456789abcdefABCDEF")
 const joiners = ascii_set("-_+=")
 const min_token_size = 16
 
+// Other random text hardly ever ends with this many hex digits. PHP's uniqid has 13.
+const min_hash_size = 12
+
 // Parts of one class can stand for each other in a family. A hash is sometimes all digits, and a
 // counter sometimes reads as a date, so those can't be told apart in a single name.
 pub type Class = date | uuid | identifier
@@ -71,10 +74,12 @@ fn part_at(name: [u8], start: Size) -> Part? {
   require start < name.size
 
   if dates.written_end(name, start) is some(end) { return Part { kind: :date, start, end } }
+  if start == 0 and temporary_part(name) is some(part) { return part }
 
   is_inside_run = start > 0 and alphanumerics.has(name[start - 1])
   if not is_inside_run {
     if uuid_end(name, start) is some(end) { return Part { kind: :uuid, start, end } }
+    if hash_after_word(name, start) is some(part) { return part }
     if identifier_end(name, start) is some(end) {
       return Part { kind: kind_of(name[start..end]), start, end }
     }
@@ -102,11 +107,22 @@ fn uuid_end(name: [u8], start: Size) -> Size? {
   at
 }
 
+// Finds the hash in a run such as "export5f3a9c1b2d4e6". A word's last letters go with the hash if
+// they could be hex digits, so that all of a family's names are cut at the same place.
+fn hash_after_word(name: [u8], word_start: Size) -> Part? {
+  require word_start < name.size
+
+  word_end = name.skip(word_start, letters)
+  last_letter = try name[word_start..word_end].find_last_where(byte => not hex_digits.has(byte))
+  (start, end) = (word_start + last_letter + 1, name.skip(word_end, alphanumerics))
+  is_hash = end - start >= min_hash_size and kind_of(name[word_end..end]) is :hex
+  if is_hash { Part { kind: :hex, start, end } } else { none }
+}
+
 // If a hash or a random name starts at `start`, returns its end.
 fn identifier_end(name: [u8], start: Size) -> Size? {
   require start < name.size
 
-  if start == 0 and temporary_end(name) is some(end) { return end }
   if token_end(name, start) is some(end) { return end }
 
   end = name.skip(start, alphanumerics)
@@ -138,12 +154,13 @@ table Temporary | prefix: Str | drawn: Size {
   mktemp        | "tmp."      | 10
 }
 
-fn temporary_end(name: [u8]) -> Size? {
+// The prefix is no part of it, since that tells one program's files from another's.
+fn temporary_part(name: [u8]) -> Part? {
   for maker in Temporary.all {
     rest = name.strip_prefix(maker.prefix) else continue
     (drawn, _) = rest.cut('.')
     if drawn.size == maker.drawn and drawn.all(byte => alphanumerics.has(byte) or byte == '_') {
-      return maker.prefix.size + drawn.size
+      return Part { kind: :random, start: maker.prefix.size, end: maker.prefix.size + drawn.size }
     }
   }
 

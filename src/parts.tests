@@ -41,8 +41,8 @@ test marked {
   "cache_-x7Q_b2-ZkP9wLm3Rt8vYq_thumb.png" => "cache_<random>_thumb.png"
   "20270106T123045Z.json"                  => "<date>T<n>Z.json"
   "1767657600.M20046P2137.mail,S=4061:2,"  => "<n>.<random>.mail,S=<n>:<n>,"
-  "phpBanana"                              => "<random>"
-  "tmpa_banana.txt"                        => "<random>.txt"
+  "phpBanana"                              => "php<random>"
+  "tmpa_banana.txt"                        => "tmp<random>.txt"
   "img.ILhnea"                             => "img.<random>"
   "IMG123.JPG"                             => "IMG<n>.JPG"
   "ff/"                                    => "<hex>/"
@@ -70,8 +70,8 @@ table Maker | prefix: Str | alphabet: Str                      | size: Size | ex
   session   | "sess_"     | "0123456789abcdefghijklmnopqrstuv" | 26         | "sess_<random>" | 1
   md5       | "wp-"       | "0123456789abcdef"                 | 32         | "wp-<hex>"      | 0
   laravel   | ""          | base62                             | 40         | "<random>"      | 0
-  mktemp    | "tmp."      | base62                             | 10         | "<random>"      | 0
-  upload    | "php"       | base62                             | 6          | "<random>"      | 0
+  mktemp    | "tmp."      | base62                             | 10         | "tmp.<random>"  | 0
+  upload    | "php"       | base62                             | 6          | "php<random>"   | 0
   mkstemp   | "img."      | base62                             | 6          | "img.<random>"  | 50
   short     | "lock."     | base62                             | 8          | "lock.<random>" | 30
   lowercase | "job_"      | "abcdefghijklmnopqrstuvwxyz"       | 16         | "job_<random>"  | 30
