@@ -37,6 +37,13 @@ test template_of {
   "2027-01-06.log 17.log"                   => none
 }
 
+test "neither a month's name nor a comma in a session's id splits a family" {
+  expect template_of("log_30-Nov-26.txt log_01-Dec-26.txt") == "log_<n>-<date>-26.txt"
+  expect template_of("2026/July/1.log 2026/June/2.log") == "2026/<date>/<n>.log"
+  expect template_of("sess_k3J9vq0D8h2mFl5ap7R1tcu6be sess_Zy9xW8,U7tq0D8h2mFl5ap7R1t")
+    == "sess_<random>"
+}
+
 test "two programs that share a folder aren't one family" {
   expect template_of("phpA7bQx2 tmpk3j9vq_d") is none
   expect template_of("cache8f14e45fceea167a export5f3a9c1b2d4e6") is none
