@@ -1,4 +1,5 @@
 import random
+import time
 
 fn shape_of(path: Str) -> Shape {
   var names = path.trim_suffix("/").split('/').map(name => copy name.bytes)
@@ -52,6 +53,7 @@ test "two programs that share a folder aren't one family" {
 const hex = "0123456789abcdef"
 const base36 = "0123456789abcdefghijklmnopqrstuvwxyz"
 const base62 = base36 + "ABCDEFGHIJKLMNOPQRSTUVWXYZ"
+const session_marks = base62 + ",-"
 
 // Programs that put a word of their own right before the text that they draw.
 table Program | prefix: Str | alphabet: Str | size: Size {
@@ -61,6 +63,7 @@ table Program | prefix: Str | alphabet: Str | size: Size {
   uniqid      | "export"    | hex           | 13
   md5         | "cache"     | hex           | 32
   sha1        | "session"   | hex           | 40
+  php_session | "sess_"     | session_marks | 26
   bare_hash   | ""          | hex           | 32
 }
 
@@ -85,6 +88,49 @@ test "nearly all of a program's names are one family, and none is in another pro
 test "a counter after a word is in one family, however long it gets" (number: Size) {
   word = each("cache", "upload", "export", "tmp", "php")
   expect shape_of("{word}{number}").key == shape_of("{word}1").key
+}
+
+// As strftime writes it.
+fn dated(format: Str, date: time.Date) -> Text {
+  month = time.month_names[date.month - 1]
+  weekdays = ["Sunday", "Monday", "Tuesday", "Wednesday", "Thursday", "Friday", "Saturday"]
+  weekday = weekdays[date.weekday() % 7]
+  format
+    .replace("%Y", "{date.year}")
+    .replace("%y", (date.year % 100).zero_pad(2))
+    .replace("%m", date.month.zero_pad(2))
+    .replace("%d", date.day.zero_pad(2))
+    .replace("%B", month)
+    .replace("%b", month.first_bytes(3))
+    .replace("%^b", month.first_bytes(3).upper_ascii())
+    .replace("%A", weekday)
+    .replace("%a", weekday.first_bytes(3))
+}
+
+test "a year of a daily job's files is one family, however it writes the date" {
+  format = each(
+    "%Y-%m-%d.log",
+    "%d.%m.%Y.log",
+    "db%Y%m%d.sql",
+    "%m-%d-%y.log",
+    "%d-%b-%Y.log",
+    "%d-%b-%y.log",
+    "log_%d%b%Y.txt",
+    "%d%^b%y.csv",
+    "%b%d.log",
+    "backup%d%b%Y.zip",
+    "Report %B %d, %Y.pdf",
+    "%Y/%B/%d.log",
+    "%Y/%b/%d.log",
+    "%A_%Y-%m-%d.tar",
+    "dump %a %b %d 12:00:00 UTC %Y.sql",
+  )
+
+  keys = List.filled_by(365, days => {
+    shape_of(dated(format, time.date(Moment.from_seconds(1_800_000_000) - 24h * days))).key
+  })
+
+  expect Set.of(keys).size == 1
 }
 
 table Name | text: Str {
