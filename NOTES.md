@@ -29,6 +29,7 @@
 **Templates**
 - A template's parts are `<date>`, `<n>`, `<hex>`, `<uuid>` and `<random>`. A part that's the same throughout a family is shown as it is.
 - Counters, hashes, random text and dates with no separators can stand for each other, and the widest kind names the part.
+- The English name of a month or a weekday, with any digits that touch it, is such a date.
 - A word that runs straight into a hash of 12 or more hex digits tells families apart. So does the prefix of a temporary file from PHP, Python or mktemp.
 - A folder's name of one or two characters, or of up to four hex digits, is taken for a cache's shard.
 - Past 24 folders or 500 bytes, the rest of a path's folders are shown as `<more>`, and don't tell families apart.

@@ -5,6 +5,10 @@ const digits = ascii_set("0123456789")
 const letters = ascii_set_where(c => c.is_letter())
 const separators = ascii_set("-_. ")
 
+const weekdays: [Str; 7] = [
+  "Monday", "Tuesday", "Wednesday", "Thursday", "Friday", "Saturday", "Sunday",
+]
+
 type Field = year | month | month_name | day
 
 // Longer layouts come first, so that "Jan-06-2027" is read whole.
@@ -69,11 +73,29 @@ fn is_between(text: [u8], low: Int, high: Int) -> Bool {
   text.parse_digits(10) is some(number) and low <= number <= high
 }
 
-fn is_month_name(text: [u8]) -> Bool {
+fn is_month_name(text: [u8]) -> Bool { is_named_in(time.month_names, text) }
+
+// In full, or by its first three letters.
+fn is_named_in(names: [Str], text: [u8]) -> Bool {
   text.size >= 3
-    and time.month_names.any(
-      month => text.equals_no_case_ascii(month) or text.equals_no_case_ascii(month.first_bytes(3))
+    and names.any(
+      name => text.equals_no_case_ascii(name) or text.equals_no_case_ascii(name.first_bytes(3))
     )
+}
+
+// If the name of a month or a weekday starts at `start`, returns its end. Any digits that touch it
+// belong to it, as in 06Jan2027.
+pub fn named_end(name: [u8], start: Size) -> Size? {
+  require start <= name.size
+
+  word_start = name.skip(start, digits)
+  word_end = name.skip(word_start, letters)
+  word = name[word_start..word_end]
+  if is_month_name(word) or is_named_in(weekdays, word) {
+    name.skip(word_end, digits)
+  } else {
+    none
+  }
 }
 
 // Whether a number reads as YYYYMMDD, which hours, minutes and seconds may follow.

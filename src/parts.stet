@@ -63,6 +63,8 @@ fn is_shard(name: [u8]) -> Bool {
 pub fn kind_of(text: [u8]) -> Kind {
   if text.skip(0, digits) == text.size {
     if dates.is_compact(text) { :compact_date } else { :number }
+  } else if dates.named_end(text, 0) == text.size {
+    :compact_date
   } else if text.skip(0, hex_digits) == text.size {
     :hex
   } else {
@@ -85,7 +87,7 @@ fn part_at(name: [u8], start: Size) -> Part? {
     }
   }
 
-  end = name.skip(start, digits)
+  end = dates.named_end(name, start) else name.skip(start, digits)
   if end > start { Part { kind: kind_of(name[start..end]), start, end } } else { none }
 }
 
@@ -123,6 +125,7 @@ fn hash_after_word(name: [u8], word_start: Size) -> Part? {
 fn identifier_end(name: [u8], start: Size) -> Size? {
   require start < name.size
 
+  if is_session_with_comma(name, start) { return name.size }
   if token_end(name, start) is some(end) { return end }
 
   end = name.skip(start, alphanumerics)
@@ -131,6 +134,16 @@ fn identifier_end(name: [u8], start: Size) -> Size? {
   is_identifier =
     randomness.looks_hexadecimal(run) or randomness.looks_random(run) or looks_like_mkstemp(run)
   if is_identifier { end } else { none }
+}
+
+// PHP's ids have at least 22 characters, and may have commas, which elsewhere separate fields.
+fn is_session_with_comma(name: [u8], start: Size) -> Bool {
+  require start < name.size
+
+  name[..start] == "sess_"
+    and name.size - start >= 22
+    and name.has(',')
+    and name[start..].all(byte => alphanumerics.has(byte) or byte is ',' | '-')
 }
 
 // The C library draws six letters and digits, too few to judge by their pairs. But few words have a

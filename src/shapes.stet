@@ -51,8 +51,11 @@ fn Shape.text_of(self, part: Part) -> [u8] { @path[part.start..part.end] }
 // some kind.
 type Slot { stem_size: Size, kind: Kind, varies: Bool = false }
 
+// June and July only happen to start alike.
+fn has_stem(kind: Kind) -> Bool { kind is :number | :hex | :random }
+
 fn Slot.of(text: [u8], kind: Kind) -> Slot {
-  if kind.class is not :identifier { return Slot { stem_size: 0, kind } }
+  if not has_stem(kind) { return Slot { stem_size: 0, kind } }
   stem_size = text.find_where(byte => byte.is_digit()) else text.size
   Slot { stem_size, kind: parts.kind_of(text[stem_size..]) }
 }
@@ -62,6 +65,7 @@ fn Slot.widen(edit self, first: [u8], text: [u8]) {
   @varies = true
   if @kind.class is not :identifier { return }
 
+  if not has_stem(parts.kind_of(text)) { @stem_size = 0 }
   while not text.starts_with(first[..@stem_size]) { @stem_size -= 1 }
   for member in [first, text] { @kind = @kind.or_wider(parts.kind_of(member[@stem_size..])) }
 }

@@ -45,6 +45,10 @@ test "neither a month's name nor a comma in a session's id splits a family" {
     == "sess_<random>"
 }
 
+test "a session's lock isn't taken for a session" {
+  expect template_of("sess_8f14e45fceea167a5a36de sess_8f14e45fceea167a5a36de-lock") is none
+}
+
 test "two programs that share a folder aren't one family" {
   expect template_of("phpA7bQx2 tmpk3j9vq_d") is none
   expect template_of("cache8f14e45fceea167a export5f3a9c1b2d4e6") is none
@@ -138,6 +142,7 @@ table Name | text: Str {
   date     | "20270106"
   dump     | "db20270106"
   database | "db1"
+  month    | "dec"
   hash     | "deadbeef"
   drawn    | "dX9kQ2zP"
 }
