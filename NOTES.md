@@ -2,7 +2,13 @@
 
 ## Open questions
 - **What does "steady" mean?** Here it means that a family's size holds still. One that gains files at a constant pace and never loses any is growing unchecked.
-- **Is a young family being cleaned up, or has it only just begun?** File ages can't tell the two apart. So the forecast also gives the earliest case, in which nothing is cleaned up.
+- **Is a young family being cleaned up, or has it only just begun?** File ages can't tell the two apart. A ten-day flood with 45% of the account is called steady. So the forecast also gives the earliest case, in which nothing is cleaned up, though that takes `--limit`.
+- **Should a copy be dated by its arrival?** Daily backups made by `cp -a` keep their files' old dates, so the files are called abandoned, and only their folders may be seen to grow. Going by creation would catch that, but would make a whole restored account look new.
+- **Should a very new flood, or a second one, be forecast at its full speed?** 20,000 files in two hours count as 20,000 a day, and a flood's second day counts as a whole one. Three days at 10,000 a day count as 1,071 a day if 20,000 came at once 100 days ago, since that looks like a quarterly job. These forecasts err late. The alternative would take one-off batches for floods.
+- **Is a burst from the last 14 days still going?** 5,000 files added to an old family ten days ago count as 5,000 a day, since the full account may be all that stopped them. For a one-off import, the forecast errs early.
+- **How long may a cleanup keep files?** Here it's under 35 days, so logs that are kept for 90 are called growing.
+- **Is it worth another walk to tell more programs apart?** One name can't show where a word ends and short or non-hex random text begins. So `cacheAb3dE9` and `exportX7kQ2p` in one folder are one family, `<random>`, and if one is steady and the other abandoned, it's called growing.
+- **Should it start again if the account is rearranged meanwhile?** If a folder is renamed between the walks, its families land in the leftover with no warning, against rule 4. They still count in the total and the growth. Noticing that would take a second shortlist during every count.
 - **Are hard links one file or several?** Each name is counted, since remembering which were seen would take memory for each. The report says how many there were, and the forecast errs early.
 - **Does it have to run on Linux before 5.8?** Those systems don't tell mounts apart, so there it goes by the device alone, and enters a bind mount from the same disk.
 
@@ -20,6 +26,7 @@
 - Everything below the top folder counts as a file, including folders, links and mount points. A folder's name ends with a slash.
 - A family needs at least 10 files, and more than 1 in 5,000 of the account's. It's enough if that holds among the files that are dated in the past. Its files may be in many folders, if those share a template too.
 - Beyond `--top`, any family with a tenth of the account's growth is listed too. The rest join the leftover, and still count in the forecast.
+- Listing a folder may update its access time, as `ls` does.
 - A file that vanishes before it's examined isn't counted. One that can't be examined is counted with no date, and makes the survey incomplete.
 - A folder that any of the walks couldn't read makes the survey incomplete, since a family in it may have been missed.
 - A folder whose mount can't be read isn't entered, and is reported as unreadable. If it's the top folder, the survey doesn't start.
