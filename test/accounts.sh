@@ -1,0 +1,71 @@
+#!/bin/sh
+# Surveys accounts that a technician might meet, at their real size.
+set -eu
+
+# fill PATTERN FIRST COUNT DAYS makes COUNT files that are DAYS old, numbered from FIRST.
+fill() {
+  python3 - "$@" <<'PYTHON'
+import os, sys, time
+pattern = sys.argv[1]
+first, count, days = map(int, sys.argv[2:])
+os.makedirs(os.path.dirname(pattern), exist_ok=True)
+date = time.time() - days * 86400
+for number in range(first, first + count):
+    os.mknod(pattern % number)
+    os.utime(pattern % number, (date, date))
+PYTHON
+}
+
+# survey FOLDER OPTIONS makes its folders 400 days old first.
+survey() {
+  find "$1" -type d -exec touch -d '400 days ago' {} +
+  "$PROGRAM" "$@" > out
+}
+
+expect_text() {
+  grep -qF -- "$1" out || { echo "expected '$1' in: $(cat out)"; exit 1; }
+}
+
+# expect_family COUNT TEMPLATE TEXT looks for TEXT in the family's verdict and ages.
+expect_family() {
+  grep -A2 -- "^ *$1 .*%  $2\$" out | grep -qF -- "$3" ||
+    { echo "expected $1 of $2, with '$3', in: $(cat out)"; exit 1; }
+}
+
+# Each argument is a line.
+expect_ending() {
+  [ "$(tail -n $# out)" = "$(printf '%s\n' "$@")" ] ||
+    { echo "expected '$*' at the end of: $(cat out)"; exit 1; }
+}
+
+# Sixty daily copies of a site, which keep its files' old dates.
+expect_growing_backups() {
+  survey copied --limit 50000
+  expect_text '30,622 100.0%  files seen'
+  expect_family 30,000 'backups/<date>/site/page<n>.html' 'growing unchecked, by 500 files a day'
+  expect_family 500 'site/page<n>.html' abandoned
+  expect_ending 'The account gains 502 files a day.' 'A limit of 50,000 files would fill in 38 days.'
+}
+
+today=$(date -u +%F)
+fill copied/site/page%d.html 0 500 400
+for days in $(seq 0 59); do
+  backup=copied/backups/$(date -u -d "$today - $days days" +%Y%m%d)
+  mkdir -p "$backup"
+  cp -a copied/site "$backup"
+done
+expect_growing_backups
+for backup in copied/backups/*; do
+  mv "$backup" "copied/backups/$(date -u -d "${backup##*/}" +%F)"
+done
+expect_growing_backups
+
+# A file from the future stays there, and a folder's date has to be a day that has come.
+fill "copied/backups/$today/site/page%d.html" 500 1 -365
+fill copied/events/2099-01-01/photo%d.jpg 0 50 400
+fill copied/events/2026-02-30/photo%d.jpg 0 50 400
+survey copied --limit 50000
+expect_family 30,001 'backups/<date>/site/page<n>.html' ', 1 dated in the future'
+expect_family 100 'events/<date>/photo<n>.jpg' abandoned
+expect_family 100 'events/<date>/photo<n>.jpg' 'newest 400 days old, oldest 400 days'
+expect_text 'The account gains 502 files a day.'
