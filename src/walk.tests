@@ -1,4 +1,5 @@
 import system { FakeDisk }
+import time
 
 with Fs, Disk, FileInfo, FileControl = FakeDisk.new()
 
@@ -79,8 +80,7 @@ test "a listing that doesn't say what a name is still leads into a folder" {
 
 test "a file comes with its date, and says if it has other names" {
   make(["a"])
-  time = system.FileTime.from_seconds(1000)
-  file_details.set_times("top/a", time, time)
+  set_date("a", Moment.from_seconds(1000))
   expect walked().files == [File { name: "a", date: Moment.from_seconds(1000) }]
   file_details.make_hard_link("top/a", "top/b")
   expect walked().files.count(file => file.is_hard_linked) == 2
@@ -96,6 +96,85 @@ test "a folder has the earlier of its dates, unless it's dated in the future" {
 test "a creation time that was never set isn't a folder's date" {
   now = Clock.now()
   expect folder_date(modified: now, created: Moment.epoch()) == now
+}
+
+// How a folder's name may be made from a date, and whether that makes it a copy from that day.
+table Naming   | format: Str           | is_copy: Bool {
+  dashes       | "Y-M-D"               | true
+  underscores  | "site_Y_M_D"          | true
+  dots         | "Y.M.D.old"           | true
+  compact      | "dbYMD"               | true
+  with_hour    | "YMD23"               | true
+  with_seconds | "YMD235959"           | true
+  timestamp    | "YMDT1200Z"           | true
+  after_older  | "2001-01-01 to Y-M-D" | true
+  before_older | "YMD-20010101"        | true
+  with_future  | "2099-01-01_Y-M-D"    | true
+  day_first    | "D-M-Y"               | false
+  spaces       | "Y M D"               | false
+  month_only   | "Y-M"                 | false
+  no_such_day  | "Y-02-30"             | false
+  in_a_number  | "7YMD"                | false
+  no_such_time | "YMD2460"             | false
+  too_long     | "Y-M-D7"              | false
+}
+
+type DaysAgo = Int where -3 <= it <= 60  // a negative age is in the future
+type Named { naming: Naming, days: DaysAgo }
+type Nesting = List<Named> where it.size <= 4
+
+fn Named.date(self) -> time.Date { time.date(Clock.now() - 24h * @days) }
+
+fn Named.name(self) -> Text {
+  date = @date()
+  @naming.format
+    .replace("Y", "{date.year}")
+    .replace("M", date.month.zero_pad(2))
+    .replace("D", date.day.zero_pad(2))
+}
+
+fn set_date(path: Str, date: Moment) {
+  top: Path = "top"
+  file_time = system.FileTime.of(date)
+  file_details.set_times(top.inside(path) else panic("it's inside"), file_time, file_time)
+}
+
+test "nothing is older than the copies that it's in, and nothing else is redated" (
+  folders: Nesting,
+  file: Named,
+  age: DaysAgo,
+  is_deep: Bool,
+) {
+  // Folders this far down are left out of a trail.
+  start = if is_deep { "{"x".repeat(200)}/".repeat(3) } else { "" }
+  make(["{start}{folders.map(folder => "{folder.name()}/").join("")}{file.name()}"])
+
+  modified = Clock.now() - 24h * age
+  var path = start, date = modified, expected = List<Moment?>()
+  for folder in folders {
+    path.add("{folder.name()}/")
+    set_date(path.trim_suffix("/"), modified)
+    if folder.naming.is_copy and folder.days >= 0 { date = max(date, folder.date().start_of_day()) }
+    expected.push(date)
+  }
+
+  set_date(path + file.name(), modified)
+  expected.push(date)
+  expect walked().files.last_items(expected.size).map(each => each.date) == expected
+}
+
+test "a file in a copy has no date if it can't be examined" {
+  make(["2020-01-05/a"])
+  Fs.denied = ["top/2020-01-05/a"]
+  expect walked().files.last() == File { name: "a" }
+}
+
+test "a date in the top folder's own path is ignored" {
+  make(["2020-01-05/2020-01-06/a"])
+  set_date("2020-01-05/2020-01-06/a", Moment.from_seconds(1000))
+  var met = List<File>()
+  _ = walk("top/2020-01-05/2020-01-06", :dates, (_, batch) => met.extend(batch))
+  expect met == [File { name: "a", date: Moment.from_seconds(1000) }]
 }
 
 test "a trail stops growing in a deep tree" {
