@@ -3,7 +3,6 @@
 ## Open questions
 - **What does "steady" mean?** Here it means that a family's size holds still. One that gains files at a constant pace and never loses any is growing unchecked.
 - **Is a young family being cleaned up, or has it only just begun?** File ages can't tell the two apart. A ten-day flood with 45% of the account is called steady. So the forecast also gives the earliest case, in which nothing is cleaned up, though that takes `--limit`.
-- **Should a copy be dated by its arrival?** Daily backups made by `cp -a` keep their files' old dates, so the files are called abandoned, and only their folders may be seen to grow. Going by creation would catch that, but would make a whole restored account look new.
 - **Should a very new flood, or a second one, be forecast at its full speed?** 20,000 files in two hours count as 20,000 a day, and a flood's second day counts as a whole one. Three days at 10,000 a day count as 1,071 a day if 20,000 came at once 100 days ago, since that looks like a quarterly job. These forecasts err late. The alternative would take one-off batches for floods.
 - **Is a burst from the last 14 days still going?** 5,000 files added to an old family ten days ago count as 5,000 a day, since the full account may be all that stopped them. For a one-off import, the forecast errs early.
 - **How long may a cleanup keep files?** Here it's under 35 days, so logs that are kept for 90 are called growing.
@@ -44,6 +43,9 @@
 
 **Ages and verdicts**
 - A file's age is from when it was last modified, so one that's rewritten looks new. A folder's is from its creation, if that's earlier and it isn't dated in the future.
+- A folder whose name holds a year-first date is taken for a copy made that day. It, and everything below it at any depth, is dated no earlier than that day's start in UTC. A file that's dated in the future, or has no date, stays so.
+- Such a date is 2027-01-05, with the same `-`, `_` or `.` in both places, or 20270105. Its month and day have two digits. No other digits touch it, but for a time after it as HH, HHMM or HHMMSS.
+- Of several dates on a path, the latest counts. One that's in the future, not on the calendar or in the top folder's own path is ignored.
 - A family is abandoned once it has been silent for 14 days, and for over twice its longest pause in the last 128. A pause doesn't count if those days had over ten times as many files after it as before. A factory that a full account has blocked for that long looks the same.
 - An active family with a file that's 35 days old is growing, unless it gains under 5% a year. Then it's steady, though its gain stays in the forecast.
 - A younger one is growing if it has over half of the account's files that are dated in the past, or if the newer half of its life has over twice the files of the older, and at least 20. Otherwise it's steady. So is one that has been quiet for longer than it was active, unless it has over half of those files.

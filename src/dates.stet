@@ -105,3 +105,45 @@ pub fn is_compact(number: [u8]) -> Bool {
     and Field.month.accepts(number[4..6])
     and Field.day.accepts(number[6..8])
 }
+
+// The start of the latest day that a name gives year first, of those that have begun by `now`.
+pub fn latest_day(name: [u8], now: Moment) -> Moment? {
+  claim if result is some(start) { start <= now }
+
+  var latest: Moment? = none, at: Size = 0
+  while at < name.size {
+    if year_first(name[at..]) is some(date) and date.start_of_day() <= now {
+      latest = max(date.start_of_day(), latest else date.start_of_day())
+    }
+
+    at = max(name.skip(at, digits), at + 1)
+  }
+
+  latest
+}
+
+// Reads the 2027-01-05 or 20270105 that `text` starts with. This is stricter than the layouts,
+// since it changes files' ages, and 2027.1.5 may well be a version.
+fn year_first(text: [u8]) -> time.Date? {
+  if text.skip(0, digits) < 4 { return none }
+  gap = if text.get(4) is some('-' | '_' | '.') and text.get(7) == text.get(4) { 1 } else { 0 }
+  (month_at, day_at) = (4 + gap, 6 + 2 * gap)
+  date = try time.Date.of(
+    try number_at(text, 0, 4),
+    try number_at(text, month_at, 2),
+    try number_at(text, day_at, 2),
+  )
+
+  if is_time_or_empty(text[day_at + 2..text.skip(day_at, digits)]) { date } else { none }
+}
+
+fn number_at(text: [u8], start: Size, size: Size) -> Int? {
+  (try text.slice(start, start + size)).parse_digits(10)
+}
+
+// Whether digits read as HH, HHMM or HHMMSS, if there are any.
+fn is_time_or_empty(number: [u8]) -> Bool {
+  number.size is 0 | 2 | 4 | 6
+    and number.chunks(2).all(pair => is_between(pair, 0, 59))
+    and (number.is_empty() or is_between(number[..2], 0, 23))
+}

@@ -4,6 +4,7 @@ import file_details
 import io
 import system { FsError, OpenFile }
 import unix
+import ./dates
 
 // Every family keeps a few paths, so a trail has to stay short however deep the tree is.
 const max_trail_names = 24
@@ -32,6 +33,15 @@ pub data File {
   is_hard_linked: Bool = false,
 }
 
+// A copy may keep its original's date, but it took up no slot until it was made.
+fn File.date_from(edit self, copied: Moment?) {
+  // It never makes up a date, loses one or moves one back.
+  claim (@date is none) == (old @date is none)
+  claim if @date is some(date) and old @date is some(own) { date == max(own, copied else own) }
+
+  if @date is some(own) and copied is some(start) { @date = max(own, start) }
+}
+
 // Reading a date takes a system call for each file, which is most of a walk's time.
 pub type Detail = names | dates
 
@@ -54,6 +64,7 @@ spec fn Omissions.count(self) -> Int { @mounts.count + @unreadable.count }
 type Level {
   handle: OpenFile,
   trail: Trail,
+  copied: Moment? = none,        // the latest day that it, or a folder above it, is named for
   waiting: List<List<u8>> = [],  // subfolders that have been listed, but not yet visited
   is_started: Bool = false,
   is_listed: Bool = false,
@@ -133,12 +144,13 @@ fn Walker.read_batch(edit self, edit level: Level) -> List<File> {
 
   var files = List<File>()
   for entry in take entries {
-    file = if entry.kind is :unknown or (@detail is :dates and entry.kind is not :folder) {
+    var file = if entry.kind is :unknown or (@detail is :dates and entry.kind is not :folder) {
       examine(level.handle, entry.name) else continue
     } else {
       File { name: entry.name, is_folder: entry.kind is :folder }
     }
 
+    file.date_from(level.copied)
     if file.is_folder { level.waiting.push(file.name) } else { files.push(file) }
   }
 
@@ -185,8 +197,16 @@ fn Walker.enter(edit self, parent: Level, name: [u8], visit: fn(Trail, [File])) 
     file.date = folder_date(metadata.modified.moment(), system.FileTime.from_nanos(nanos).moment())
   }
 
+  copied = if file.is_folder { copy_date(name, parent.copied) } else { parent.copied }
+  file.date_from(copied)
   visit(parent.trail, [file])
-  Level { handle: try handle, trail }
+  Level { handle: try handle, trail, copied }
+}
+
+// A folder that's named for a day is taken for a copy made that day, unless it's in a later one.
+fn copy_date(name: [u8], above: Moment?) -> Moment? {
+  named = dates.latest_day(name, Clock.now()) else return above
+  max(named, above else named)
 }
 
 // A folder is modified whenever a file comes or goes, so a busy old one would look new. One that
