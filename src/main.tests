@@ -130,6 +130,15 @@ test "it says so if the limit is full already, or would never fill" with scenari
   })
 }
 
+test "two forecasts of over a century are given as one" with scenarios {
+  with_tool(() => {
+    for number in 0..100 { make("logs/old{number}.txt", day * 10 * number) }
+    for number in 0..20 { make("tmp/job{number}.out", day * (number / 4)) }
+    expect run_command("home --limit 100000000").stdout.lines().last()
+      == "A limit of 100,000,000 files would last over a century."
+  })
+}
+
 test "a folder that can't be read is named, and the exit code is 1" with scenarios {
   with_tool(() => {
     for number in 0..7 { write_file("home/locked{number}/file", "") }
