@@ -11,8 +11,9 @@ fn with_tool(scene: fn()) {
 fn make(name: Str, age: Duration) {
   write_file("home/{name}", "")
   main_host().run_function(() => {
+    home: Path = "home"
     time = system.FileTime.of(Clock.now() - age)
-    file_details.set_times("home/{name}", time, time)
+    file_details.set_times(home.inside(name) else panic("it's inside"), time, time)
   })
 }
 

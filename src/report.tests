@@ -64,6 +64,15 @@ test "the earliest forecast allows for every file of the last two weeks" (
   expect words[0] == "in" and words[1].to_int() is some(days) and days * recent <= room * 28
 }
 
+type Zeros = Int where 0 <= it <= 9
+
+test "no forecast ends as the one before it does" (batches: Batches, zeros: Zeros) {
+  _ = make(batches)
+  report = text(survey.run("top"), 10, 10.pow(zeros))
+  endings = report.lines().filter_map(line => line.cut_text(" would ").1)
+  for at in 1..endings.size { expect endings[at] != endings[at - 1] }
+}
+
 test "a top folder that can't be listed is named" {
   Fs.files["top/a"] = []
   FileInfo.read_names.answer_next(:failed(:denied))
