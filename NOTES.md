@@ -57,4 +57,5 @@
 
 **The forecast**
 - It assumes that today's pace goes on, starts from the files seen, and rounds days down.
-- The earliest case adds the pace of every steady family, and is shown only if it differs.
+- The earliest case adds the pace of every steady family.
+- A forecast that would end in the same words as the one before it is left out.

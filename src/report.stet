@@ -128,11 +128,11 @@ fn outlook(summed: Summary, limit: Int?) -> List<Text> {
   ]
 
   slots = limit else return lines + ["To see how long a higher limit would last, add --limit N."]
-  likely = forecast.filling(summed.seen, slots, expected)
-  earliest = forecast.filling(summed.seen, slots, worst)
-  lines.push("A limit of {counted(slots, "file")} {fills(likely)}.")
+  likely = fills(forecast.filling(summed.seen, slots, expected))
+  earliest = fills(forecast.filling(summed.seen, slots, worst))
+  lines.push("A limit of {counted(slots, "file")} {likely}.")
   if earliest != likely {
-    lines.push("If the steady families aren't held in check after all, it {fills(earliest)}.")
+    lines.push("If the steady families aren't held in check after all, it {earliest}.")
   }
 
   lines
