@@ -69,3 +69,13 @@ expect_family 30,001 'backups/<date>/site/page<n>.html' ', 1 dated in the future
 expect_family 100 'events/<date>/photo<n>.jpg' abandoned
 expect_family 100 'events/<date>/photo<n>.jpg' 'newest 400 days old, oldest 400 days'
 expect_text 'The account gains 502 files a day.'
+
+# A flood that has come back, after one burst 100 days ago.
+fill returned/tmp/job%d.out 0 20000 100
+for days in 0 1 2; do fill returned/tmp/job%d.out $((20000 + 10000 * days)) 10000 "$days"; done
+survey returned --limit 200000
+expect_ending 'The account gains 1,071 files a day.' \
+  'A limit of 200,000 files would fill in 139 days.' \
+  'At the pace of its busiest recent day, 10,000 files, it would fill in 14 days.'
+survey returned --limit 50000
+expect_ending 'A limit of 50,000 files is already full.'
