@@ -59,15 +59,52 @@ test "the earliest forecast allows for every file of the last two weeks" (
   if recent == 0 { return }
 
   report = text(survey.run("top"), top, made.size + room)
-  if report.ends_with("would fill within a day.\n") { return }
-  words = report.replace(",", "").words().list().last_items(3).map(word => copy word)
-  expect words[0] == "in" and words[1].to_int() is some(days) and days * recent <= room * 28
+  expect report.lines().last_where(line => not line.contains("busiest")) is some(earliest)
+    and promised_days(earliest) * recent <= room * 28
+}
+
+// Files that came on one day, under any mix of names.
+type Burst { days: BurstAge, shares: Shares }
+type BurstAge = Int where -1 <= it <= 15
+type Shares = List<(Prefix, BatchSize)> where 2 <= it.size <= 5
+
+// The same burst came seven weeks ago too, so it doesn't set any family's pace.
+fn Burst.batches(self) -> List<Batch> {
+  @shares.flat_map(((prefix, size)) => {
+    batch = Batch { prefix, size, newest: @days, step: 0 }
+    [batch, Batch { ..batch, newest: 49 }]
+  })
+}
+
+fn promised_days(forecast_line: Str) -> Int {
+  if forecast_line.ends_with("would fill within a day.") { return 0 }
+  ending = forecast_line.cut_text("would fill in ").1 else panic("it gives no number of days")
+  ending.cut(' ').0.replace(",", "").to_int() else panic("days are a number")
+}
+
+test "the last forecast goes at no less than half the pace of any busy recent day" (
+  batches: Batches,
+  burst: Burst,
+  top: Top,
+  room: Room,
+) {
+  made = make(batches + burst.batches())
+  busiest = List.filled_by(14, age => made.count(days => days == age)).max() else 0
+  report = text(survey.run("top"), top, made.size + room)
+  last = report.lines().last() else panic("a report has lines")
+  if busiest >= 20 { expect promised_days(last) * busiest <= 2 * room }
+
+  // The day that it names is a real one, and has no file from the future.
+  if report.contains("busiest") {
+    expect last.starts_with("At the pace of its busiest recent day, {busiest} files, it ")
+    expect busiest >= 20 and promised_days(last) == room / busiest
+  }
 }
 
 type Zeros = Int where 0 <= it <= 9
 
-test "no forecast ends as the one before it does" (batches: Batches, zeros: Zeros) {
-  _ = make(batches)
+test "no forecast ends as the one before it does" (batches: Batches, burst: Burst?, zeros: Zeros) {
+  _ = make(batches + (burst?.batches() else []))
   report = text(survey.run("top"), 10, 10.pow(zeros))
   endings = report.lines().filter_map(line => line.cut_text(" would ").1)
   for at in 1..endings.size { expect endings[at] != endings[at - 1] }
