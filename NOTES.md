@@ -14,7 +14,7 @@
 ## Rules that must always hold
 1. The families' counts and the leftover count add up exactly to the files seen.
 2. Memory stays bounded, however many files a folder holds.
-3. A file dated in the future is counted, but never feeds a growth rate: the verdicts and the growth are what they would be without it.
+3. A file dated in the future is counted, but never feeds a growth rate: the verdicts, the growth and the busiest day are what they would be without it.
 4. A large family is never missed or undercounted, wherever its files come in the listing.
 5. The forecast never promises more days than the measured growth allows.
 6. The survey changes nothing in the account, and never leaves it by a link or a mount.
@@ -58,4 +58,5 @@
 **The forecast**
 - It assumes that today's pace goes on, starts from the files seen, and rounds days down.
 - The earliest case adds the pace of every steady family.
+- The last forecast goes at the pace of the busiest of the last 14 days, if that had at least 20 files, and over twice the earliest case's daily pace, unrounded. All the account's files count toward it, by their age in whole days. It takes `--limit`, and changes no other pace.
 - A forecast that would end in the same words as the one before it is left out.

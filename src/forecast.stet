@@ -1,6 +1,8 @@
 // Works out when a limit on files would fill.
 import ./growth { Growth, pace_days }
 
+const min_busy_day_size = 20
+
 // How many files a group gains in four weeks. In the worst case nothing is being cleaned up, and
 // every burst goes on.
 pub data Gain { expected: Size = 0, worst: Size = 0 } where expected <= worst
@@ -16,6 +18,11 @@ pub fn Gain.of(growth: Growth) -> Gain {
 
 pub fn Gain.plus(self, other: Gain) -> Gain {
   Gain { expected: @expected + other.expected, worst: @worst + other.worst }
+}
+
+// Whether a day that brought this many files went much faster than even the worst case.
+pub fn Gain.is_outpaced_by(self, day_size: Size) -> Bool {
+  day_size >= min_busy_day_size and day_size * pace_days > 2 * @worst
 }
 
 pub type Filling = already_full | after_days(i128) | not_filling

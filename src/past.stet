@@ -6,6 +6,8 @@ import ./growth { Growth }
 // Fewer files than this aren't a family, however small the account is.
 const min_family_size = 10
 
+const recent_days = 14
+
 // Whether `count` files are enough for a family, among `total`.
 pub fn is_large(count: Int, total: Int, rarity: Int) -> Bool {
   count >= min_family_size and count * rarity > total
@@ -14,8 +16,9 @@ pub fn is_large(count: Int, total: Int, rarity: Int) -> Bool {
 pub type Past {
   pub readonly count: Int,
   pub readonly rarity: Int,
-  pub readonly pool: History,  // all the files but those of the families that are judged alone
-  flood_sizes: List<Size>,     // of the families that are judged alone, and may be a new flood
+  pub readonly pool: History,      // all the files but those of the families that are judged alone
+  pub readonly busiest_day: Size,  // the most files of one recent age, in the whole account
+  flood_sizes: List<Size>,         // of the families that are judged alone, and may be a new flood
 }
 
 pub fn Past.of(families: [History], leftover: History, rarity: Int) -> Past {
@@ -40,7 +43,27 @@ pub fn Past.of(families: [History], leftover: History, rarity: Int) -> Past {
   flood_sizes = families
     .filter(family => is_large(family.count, count, rarity) and growth.may_be_new_flood(family))
     .map(family => family.count)
-  Past { count, rarity, pool, flood_sizes }
+  Past { count, rarity, pool, busiest_day: busiest_day_of(families, leftover), flood_sizes }
+}
+
+spec fn files_aged(families: [History], leftover: History, days: Int) -> Int {
+  families.sum(family => family.by_day.get(days) else 0) + (leftover.by_day.get(days) else 0)
+}
+
+fn busiest_day_of(families: [History], leftover: History) -> Size {
+  claim every days in 0..14 { files_aged(families, leftover, days) <= result }
+  claim any days in 0..14 { files_aged(families, leftover, days) == result }
+
+  var account = copy leftover
+  for at, family in families {
+    invariant every days in 0..14 {
+      account.by_day[days] == files_aged(families[..at], leftover, days)
+    }
+
+    account.absorb(family)
+  }
+
+  account.by_day[..recent_days].max() else panic("there are recent days")
 }
 
 pub fn Past.is_judged_alone(self, family: History) -> Bool {

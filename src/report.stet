@@ -1,7 +1,7 @@
 // Lays out the report.
 import ./census { Tally }
 import ./forecast { Filling, Gain }
-import ./growth { Growth }
+import ./growth { Growth, pace_days }
 import ./shapes { Shape }
 import ./summary { Row, Summary }
 import ./survey { Survey }
@@ -133,6 +133,14 @@ fn outlook(summed: Summary, limit: Int?) -> List<Text> {
   lines.push("A limit of {counted(slots, "file")} {likely}.")
   if earliest != likely {
     lines.push("If the steady families aren't held in check after all, it {earliest}.")
+  }
+
+  if summed.gain.is_outpaced_by(summed.busiest_day) {
+    flooded = fills(forecast.filling(summed.seen, slots, summed.busiest_day * pace_days))
+    if flooded != earliest {
+      files = counted(summed.busiest_day, "file")
+      lines.push("At the pace of its busiest recent day, {files}, it {flooded}.")
+    }
   }
 
   lines

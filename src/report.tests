@@ -101,6 +101,14 @@ test "the last forecast goes at no less than half the pace of any busy recent da
   }
 }
 
+test "the busiest day is one of the last 14, and has only files that are dated in the past" {
+  (days, is_named) = each((-1, false), (0, true), (13, true), (14, false))
+  _ = make(Burst { days, shares: [(:job, 14), (:mail, 6)] }.batches())
+  expect text(survey.run("top"), 10, 140)
+      .ends_with("busiest recent day, 20 files, it would fill in 5 days.\n")
+    == is_named
+}
+
 type Zeros = Int where 0 <= it <= 9
 
 test "no forecast ends as the one before it does" (batches: Batches, burst: Burst?, zeros: Zeros) {

@@ -12,7 +12,8 @@ pub type Summary {
   pub readonly rows: List<Row>,
   pub readonly leftover: Tally,  // everything that isn't in a row
   pub readonly leftover_gain: Gain,
-  pub readonly gain: Gain,  // of the whole account
+  pub readonly gain: Gain,         // of the whole account
+  pub readonly busiest_day: Size,  // its files from the busiest recent day
 }
   claim @rows.sum(row => row.tally.count()) + @leftover.count() == @seen
   claim @rows.sum(row => Gain.of(row.growth).expected) + @leftover_gain.expected == @gain.expected
@@ -34,6 +35,7 @@ pub fn summarize(counts: Counts, top: Int) -> Summary {
     == worst_gain(counts.families, counts.past) + counts.past.judge_pool().pace
   claim result.gain.expected
     == expected_gain(counts.families, counts.past) + Gain.of(counts.past.judge_pool()).expected
+  claim result.busiest_day == counts.past.busiest_day
 
   judged = judge_families(counts)
   var leftover = copy counts.leftover
@@ -69,7 +71,14 @@ pub fn summarize(counts: Counts, top: Int) -> Summary {
     }
   }
 
-  Summary { seen: counts.seen, rows, leftover, leftover_gain, gain }
+  Summary {
+    seen: counts.seen,
+    rows,
+    leftover,
+    leftover_gain,
+    gain,
+    busiest_day: counts.past.busiest_day,
+  }
 }
 
 spec fn worst_gain(families: [Family], dated: Past) -> Int {
@@ -110,8 +119,8 @@ fn judge_families(counts: Counts) -> List<Row> {
   rows
 }
 
-// Counting a file from the future leaves the account's growth exactly as it was. Nothing calls
-// this: it states that rule for the prover.
+// Counting a file from the future leaves the account's growth and its busiest day exactly as they
+// were. Nothing calls this: it states that rule for the prover.
 pub fn future_file_is_ignored(
   counted: Census,
   file: Shape,
@@ -125,5 +134,6 @@ pub fn future_file_is_ignored(
 
   var more = copy counted
   more.add(file, date, now)
-  summarize(more.finish(rarity), top).gain == summarize(counted.finish(rarity), top).gain
+  (before, after) = (summarize(counted.finish(rarity), top), summarize(more.finish(rarity), top))
+  after.gain == before.gain and after.busiest_day == before.busiest_day
 }

@@ -122,7 +122,7 @@ test "files from the future change neither a verdict nor the growth" (
   before = summarize(counts_of(files, rarity), top: 10)
   after = summarize(counts_of(skewed + files, rarity), top: 10)
   expect after.seen == before.seen + future.sum(each => each.size)
-  expect after.gain == before.gain
+  expect after.gain == before.gain and after.busiest_day == before.busiest_day
   expect verdicts(after) == verdicts(before)
 }
 
