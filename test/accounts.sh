@@ -79,3 +79,15 @@ expect_ending 'The account gains 1,071 files a day.' \
   'At the pace of its busiest recent day, 10,000 files, it would fill in 14 days.'
 survey returned --limit 50000
 expect_ending 'A limit of 50,000 files is already full.'
+
+# A young flood that's under half of the account, so it's called steady.
+fill young/site/page%d.html 0 13000 400
+for days in $(seq 0 19); do fill young/tmp/job%d.out $((500 * days)) 500 "$days"; done
+survey young --limit 30000
+expect_ending "The account doesn't seem to be growing." \
+  "A limit of 30,000 files wouldn't fill." \
+  "If the steady families aren't held in check after all, it would fill in 13 days."
+survey young
+expect_ending "The account doesn't seem to be growing." \
+  "If the steady families aren't held in check after all, it gains 500 files a day." \
+  'To see how long a higher limit would last, add --limit N.'
