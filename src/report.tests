@@ -63,6 +63,23 @@ test "the earliest forecast allows for every file of the last two weeks" (
     and promised_days(earliest) * recent <= room * 28
 }
 
+test "without a limit, the last pace allows for every recent file, and no pace is said twice" (
+  batches: Batches,
+  top: Top,
+) {
+  recent = make(batches).count(days => 0 <= days < 14)
+  lines = outlook(summary.summarize(survey.run("top").counts, top), none)
+  paces = lines.filter_map(line => line.cut_text(" gains ").1).map(pace => most_in_four_weeks(pace))
+  expect (paces.last() else 0) >= recent
+  for at in 1..paces.size { expect paces[at] > paces[at - 1] }
+}
+
+// A daily pace is rounded to the nearest file.
+fn most_in_four_weeks(pace: Str) -> Int {
+  files = pace.cut(' ').0.to_int() else panic("a pace starts with a number")
+  if pace.ends_with("a day.") { files * 28 + 13 } else { files }
+}
+
 // Files that came on one day, under any mix of names.
 type Burst { days: BurstAge, shares: Shares }
 type BurstAge = Int where -1 <= it <= 15
