@@ -57,6 +57,6 @@
 
 **The forecast**
 - It assumes that today's pace goes on, starts from the files seen, and rounds days down.
-- The earliest case adds the pace of every steady family.
+- The earliest case adds the pace of every steady family. Without `--limit` it's given as a pace, if that reads differently from the account's growth.
 - The last forecast goes at the pace of the busiest of the last 14 days, if that had at least 20 files, and over twice the earliest case's daily pace, unrounded. All the account's files count toward it, by their age in whole days. It takes `--limit`, and changes no other pace.
 - A forecast that would end in the same words as the one before it is left out.

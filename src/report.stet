@@ -127,13 +127,18 @@ fn outlook(summed: Summary, limit: Int?) -> List<Text> {
     },
   ]
 
-  slots = limit else return lines + ["To see how long a higher limit would last, add --limit N."]
+  slots = limit else {
+    if wording.pace(worst) != wording.pace(expected) {
+      lines.push(earliest_case("gains {wording.pace(worst)}"))
+    }
+
+    return lines + ["To see how long a higher limit would last, add --limit N."]
+  }
+
   likely = fills(forecast.filling(summed.seen, slots, expected))
   earliest = fills(forecast.filling(summed.seen, slots, worst))
   lines.push("A limit of {counted(slots, "file")} {likely}.")
-  if earliest != likely {
-    lines.push("If the steady families aren't held in check after all, it {earliest}.")
-  }
+  if earliest != likely { lines.push(earliest_case(earliest)) }
 
   if summed.gain.is_outpaced_by(summed.busiest_day) {
     flooded = fills(forecast.filling(summed.seen, slots, summed.busiest_day * pace_days))
@@ -144,6 +149,10 @@ fn outlook(summed: Summary, limit: Int?) -> List<Text> {
   }
 
   lines
+}
+
+fn earliest_case(outcome: Str) -> Text {
+  "If the steady families aren't held in check after all, it {outcome}."
 }
 
 fn fills(filling: Filling) -> Text {

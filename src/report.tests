@@ -74,6 +74,14 @@ test "without a limit, the last pace allows for every recent file, and no pace i
   for at in 1..paces.size { expect paces[at] > paces[at - 1] }
 }
 
+test "without a limit, an earliest case that's higher but reads the same is left out" {
+  daily = List.filled_by(3, at => Batch { prefix: :job, size: 14, newest: 14 * at, step: 1 })
+  _ = make(daily + [Batch { prefix: :mail, size: 1, newest: 0, step: 0 }])
+  summed = summary.summarize(survey.run("top").counts, 10)
+  expect summed.gain == Gain { expected: 28, worst: 29 }
+  expect outlook(summed, none) is ["The account gains 1 file a day.", _hint]
+}
+
 // A daily pace is rounded to the nearest file.
 fn most_in_four_weeks(pace: Str) -> Int {
   files = pace.cut(' ').0.to_int() else panic("a pace starts with a number")
