@@ -1,5 +1,7 @@
 // These tests run the real main on a simulated machine.
 import file_details
+import io
+import sim
 import system
 import server/scenarios { CommandResult, main_host, run_command, start_command, write_file }
 import ./ages { day }
@@ -138,6 +140,33 @@ test "two forecasts of over a century are given as one" with scenarios {
     expect run_command("home --limit 100000000").stdout.lines().last()
       == "A limit of 100,000,000 files would last over a century."
   })
+}
+
+// Renames a folder of `size` files just before one of the tool's file operations. Returns false if
+// the tool ended first.
+fn expect_family_despite_rename(size: Int, operation: Int) -> Bool {
+  main_host().edit_disk((edit disk) => {
+    for number in 0..size { disk.files["account/cache/job{number}.out"] = [] }
+  })
+
+  (result, renamed) = sim.pause_at_file_operation(
+    operation,
+    1m,
+    () => run_command("account"),
+    _ => main_host().run_function(() => io.rename("account/cache", "account/cache.old")),
+  )
+
+  expect result.stdout.lines()[0].words().list() is [count, _, template]
+    and count == size.with_commas()
+    and template is "cache/job<n>.out" | "cache.old/job<n>.out"
+  expect result.stdout.contains("\n{(size + 1).with_commas()} 100.0%  files seen")
+  expect result.exit_code == 0
+  renamed is not none
+}
+
+test "a folder that's renamed between the walks has its family listed" with scenarios {
+  set_time_limit(120s)
+  with_tool(() => { expect expect_family_despite_rename(2000, operation: 16) })
 }
 
 test "a folder that can't be read is named, and the exit code is 1" with scenarios {
