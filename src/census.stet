@@ -50,6 +50,11 @@ pub spec fn is_large_among(files: [Key], key: Key, rarity: Int) -> Bool {
   members(files, key) >= 10 and members(files, key) * rarity > files.size
 }
 
+// Whether the family of `key` is too large to go missing without a word, from a count of `seen`.
+pub spec fn is_main_among(files: [Key], key: Key, seen: Int) -> Bool {
+  members(files, key) >= 20 and members(files, key) * 100 > seen
+}
+
 pub type Census {
   pub readonly seen: Size = 0,
   pub readonly counted: ProofOnly<List<Key>> = proof_only([]),  // each file's key

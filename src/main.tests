@@ -169,6 +169,15 @@ test "a folder that's renamed between the walks has its family listed" with scen
   with_tool(() => { expect expect_family_despite_rename(2000, operation: 16) })
 }
 
+test "whenever a folder is renamed, its files are seen and its family is listed" with scenarios {
+  set_time_limit(120s)
+  with_tool(() => {
+    operation = each(1..=40)
+    is_renamed = expect_family_despite_rename(20, operation)
+    if operation == 40 { expect not is_renamed }  // So no operation was left out.
+  })
+}
+
 test "a folder that can't be read is named, and the exit code is 1" with scenarios {
   with_tool(() => {
     for number in 0..7 { write_file("home/locked{number}/file", "") }

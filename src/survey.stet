@@ -1,7 +1,7 @@
 // Surveys a tree in two walks. The first reads only names, to learn which families are large. The
 // second counts, so the totals agree with each other even if files come and go meanwhile. Rarely,
 // both have to be made again.
-import ./census { Census, Counts, has_family, is_large_among }
+import ./census { Census, Counts, has_family, is_large_among, is_main_among }
 import ./past { is_large }
 import ./shapes { Shape }
 import ./shortlist { Key, Shortlist }
@@ -37,6 +37,17 @@ pub fn run(top: Path, rarity: Size = usual_rarity) -> Survey {
     every key: Key {
       if is_large_among(result.first_met, key, rarity)
           and is_large_among(result.counts.counted, key, rarity) {
+        has_family(result.counts.families, key)
+      }
+    }
+  }
+
+  // However the account changes, it's complete only if it has every main family that it counted,
+  // and every one that the first walk met.
+  claim if succeeds and result.is_complete() and rarity == 5000 {
+    every key: Key {
+      if is_main_among(result.counts.counted, key, result.counts.seen)
+          or is_main_among(result.first_met, key, max(result.first_met.size, result.counts.seen)) {
         has_family(result.counts.families, key)
       }
     }
