@@ -7,7 +7,7 @@
 - **Is a burst from the last 14 days still going?** 5,000 files added to an old family ten days ago count as 5,000 a day, since the full account may be all that stopped them. For a one-off import, the forecast errs early.
 - **How long may a cleanup keep files?** Here it's under 35 days, so logs that are kept for 90 are called growing.
 - **Is it worth another walk to tell more programs apart?** One name can't show where a word ends and short or non-hex random text begins. So `cacheAb3dE9` and `exportX7kQ2p` in one folder are one family, `<random>`, and if one is steady and the other abandoned, it's called growing.
-- **Should it start again if the account is rearranged meanwhile?** If a folder is renamed between the walks, its families land in the leftover with no warning, against rule 4. They still count in the total and the growth. Noticing that would take a second shortlist during every count.
+- **Should a folder that vanishes just before it's entered be reported?** It's taken to have been removed, as a busy account's job folders are all the time. One rename is always noticed, since another walk sees the folder. But a folder that's renamed again and again, at just that point in both walks, isn't seen at all, and nothing says so.
 - **Are hard links one file or several?** Each name is counted, since remembering which were seen would take memory for each. The report says how many there were, and the forecast errs early.
 - **Does it have to run on Linux before 5.8?** Those systems don't tell mounts apart, so there it goes by the device alone, and enters a bind mount from the same disk.
 
@@ -15,7 +15,7 @@
 1. The families' counts and the leftover count add up exactly to the files seen.
 2. Memory stays bounded, however many files a folder holds.
 3. A file dated in the future is counted, but never feeds a growth rate: the verdicts, the growth and the busiest day are what they would be without it.
-4. A large family is never missed or undercounted, wherever its files come in the listing.
+4. A large family is never missed or undercounted, wherever its files come in the listing, if the account holds still. If it changes, no main family goes missing without a word. A main family has at least 20 files, and over 1% of those seen.
 5. The forecast never promises more days than the measured growth allows.
 6. The survey changes nothing in the account, and never leaves it by a link or a mount.
 7. If part of the account couldn't be read, the report says so.
@@ -29,7 +29,8 @@
 - A file that vanishes before it's examined isn't counted. One that can't be examined is counted with no date, and makes the survey incomplete.
 - A folder that any of the walks couldn't read makes the survey incomplete, since a family in it may have been missed.
 - A folder whose mount can't be read isn't entered, and is reported as unreadable. If it's the top folder, the survey doesn't start.
-- A family that only becomes large after the first walk has passed may be counted in the leftover.
+- If the count finds a main family that the first walk didn't, or under half of one that it did, the survey starts again, once. If that happens again, the report says that the account changed, and the exit code is 1. Where those two walks couldn't read the same folders, it reports the gaps instead, since the account may have held still.
+- A smaller family that only becomes large after the first walk has passed may be counted in the leftover.
 - In a tree that's both deep and branching, the system's limit on open files may be reached. The folders that this keeps closed are reported as unreadable.
 
 **Templates**

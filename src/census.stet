@@ -3,7 +3,7 @@ import xxh
 import ./ages { Ages, History }
 import ./past { Past, is_large }
 import ./shapes { Shape, Template }
-import ./shortlist { Key }
+import ./shortlist { Key, Shortlist }
 
 const max_samples = 3
 
@@ -55,12 +55,20 @@ pub spec fn is_main_among(files: [Key], key: Key, seen: Int) -> Bool {
   members(files, key) >= 20 and members(files, key) * 100 > seen
 }
 
+// Whether two walks met as many files of each family, in whatever order.
+pub spec fn is_same_mix(first: [Key], second: [Key]) -> Bool {
+  first.size == second.size and every key: Key { members(first, key) == members(second, key) }
+}
+
+fn is_main(count: Int, seen: Int) -> Bool { count >= 20 and count * 100 > seen }
+
 pub type Census {
   pub readonly seen: Size = 0,
   pub readonly counted: ProofOnly<List<Key>> = proof_only([]),  // each file's key
   unseen_keys: Set<Key>,
   families: Map<Key, Family> = Map(),
   leftover: Tally = Tally {},
+  pub readonly unexpected: Shortlist,  // of the leftovers' keys
 }
   claim @families.values().sum(family => family.tally.count()) + @leftover.count() == @seen
   claim @counted.size == @seen
@@ -69,11 +77,19 @@ pub type Census {
     family.template.key() == key and family.tally.count() == members(@counted, key)
   }
 
-pub fn Census.new(shortlisted: [Key]) -> Census {
+  claim @unexpected.offered.size <= @seen
+  claim every key: Key {
+    members(@unexpected.offered, key)
+      == if @unseen_keys.has(key) or @families.has(key) { 0 } else { members(@counted, key) }
+  }
+
+// It also watches up to `spare` families at a time that aren't shortlisted.
+pub fn Census.new(shortlisted: [Key], spare: Size) -> Census {
   claim result.seen == 0 and result.key_count() <= shortlisted.size
+  claim result.unexpected.capacity == spare
   claim every key in shortlisted { result.is_shortlisted(key) }
 
-  Census { unseen_keys: Set.of(shortlisted) }
+  Census { unseen_keys: Set.of(shortlisted), unexpected: Shortlist.new(spare) }
 }
 
 pub spec fn Census.key_count(self) -> Int { @unseen_keys.size + @families.size }
@@ -82,14 +98,14 @@ pub spec fn Census.is_shortlisted(self, key: Key) -> Bool {
   @unseen_keys.has(key) or @families.has(key)
 }
 
-pub spec fn Census.count_of(self, key: Key) -> Int {
+pub fn Census.count_of(self, key: Key) -> Int {
   if @families.get(key) is some(family) { family.tally.count() } else { 0 }
 }
 
 pub fn Census.add(edit self, file: Shape, date: Moment?, now: Moment) {
   claim @seen == old @seen + 1
   claim @counted == old @counted + [file.key]
-  claim @key_count() == old @key_count()
+  claim @key_count() == old @key_count() and @unexpected.capacity == old @unexpected.capacity
 
   // A shortlisted family gets every file of its own, and no other.
   claim every key: Key { @is_shortlisted(key) == (old self).is_shortlisted(key) }
@@ -114,7 +130,53 @@ pub fn Census.add(edit self, file: Shape, date: Moment?, now: Moment) {
       == histories((old @families).values()) + histories([@families[file.key]])
   } else {
     @leftover.add(file.path, date, now)
+    @unexpected.offer(file.key)
   }
+}
+
+// Whether a main family may have gone missing since an `earlier` walk, as when its folder was
+// renamed.
+pub fn Census.disagrees_with(self, earlier: Shortlist, rarity: Size) -> Bool {
+  claim if not result and rarity == 5000 and @unexpected.capacity == 4999 {
+    every key: Key {
+      if is_main_among(@counted, key, @seen) { @is_shortlisted(key) }
+    }
+  }
+
+  claim if not result and earlier.capacity == 4999 {
+    every key: Key {
+      if is_main_among(earlier.offered, key, max(earlier.offered.size, @seen)) {
+        @is_shortlisted(key) and is_large_among(@counted, key, 5000)
+      }
+    }
+  }
+
+  // It raises no false alarm.
+  claim if earlier.capacity == rarity - 1
+      and (every key, _ in earlier.votes { @is_shortlisted(key) })
+      and is_same_mix(earlier.offered, @counted) {
+    not result
+  }
+
+  // One turned up among the leftovers.
+  for key, votes in @unexpected.votes {
+    if is_main(votes + @unexpected.rounds, @seen) and is_large(votes, @seen, rarity) {
+      prove not @is_shortlisted(key) and is_large_among(@counted, key, rarity)
+      prove members(earlier.offered, key) <= (earlier.votes.get(key) else 0) + earlier.rounds
+      prove earlier.rounds * (earlier.capacity + 1) <= earlier.offered.size
+      return true
+    }
+  }
+
+  // Or most of one wasn't counted at all. Losing a few files to a cleanup doesn't hide a family.
+  for key, votes in earlier.votes {
+    if is_main(votes + earlier.rounds, @seen) and 2 * @count_of(key) < votes {
+      prove if @is_shortlisted(key) { members(@counted, key) < members(earlier.offered, key) }
+      return true
+    }
+  }
+
+  false
 }
 
 // The ages of those families that have a file dated in the past.

@@ -37,6 +37,8 @@ fn main() -> u8 {
 
   if found.is_complete() {
     0
+  } else if found.is_fully_read() {
+    io.report(1, "filefactory: the account changed during the survey")
   } else {
     io.report(1, "filefactory: part of the account couldn't be read")
   }

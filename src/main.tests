@@ -2,7 +2,8 @@
 import file_details
 import io
 import sim
-import system
+import system { FakeDisk, FakeEnv, FakeLog, FakeStdout }
+import unix
 import server/scenarios { CommandResult, main_host, run_command, start_command, write_file }
 import ./ages { day }
 
@@ -172,10 +173,45 @@ test "a folder that's renamed between the walks has its family listed" with scen
 test "whenever a folder is renamed, its files are seen and its family is listed" with scenarios {
   set_time_limit(120s)
   with_tool(() => {
-    operation = each(1..=40)
+    operation = each(1..=50)
     is_renamed = expect_family_despite_rename(20, operation)
-    if operation == 40 { expect not is_renamed }  // So no operation was left out.
+    if operation == 50 { expect not is_renamed }  // So no operation was left out.
   })
+}
+
+test "a family that's removed between the walks needs no warning" with scenarios {
+  with_tool(() => {
+    for number in 0..20 { write_file("home/cache/job{number}.out", "") }
+    (result, removed) = sim.pause_at_file_operation(
+      16,
+      1m,
+      () => run_command("home"),
+      _ => main_host().run_function(() => io.remove_tree("home/cache")),
+    )
+
+    expect removed is not none
+    expect result.exit_code == 0 and result.stdout.contains("1 100.0%  files seen")
+  })
+}
+
+test "if the account changes during each try, the report says so, and the exit code is 1"
+    with Fs, Disk, FileInfo, FileControl = FakeDisk.new(),
+      Env = FakeEnv { arguments: ["home"], trusts_arguments: true },
+      Stdout, Console = FakeStdout.new(),
+      Log = FakeLog.new() {
+  names = List.filled_by(20, number => "job{number}.out")
+  for name in names { Fs.files["home/{name}"] = [] }
+
+  // The files are elsewhere during each first walk, and back for each count.
+  listing = names.map(name => unix.Entry { name: copy name.bytes, kind: :file })
+  for batch in [[], listing, [], []] { FileInfo.read_names.answer_next(:ok(batch)) }
+
+  expect main() == 1
+  expect Stdout.out.contains(
+    "20 100.0%  files seen, counting folders and links\n\n"
+      + "The account changed during the survey, so the leftover may hide a family. Run it again.\n\n"
+  )
+  expect Log.lines == ["filefactory: the account changed during the survey"]
 }
 
 test "a folder that can't be read is named, and the exit code is 1" with scenarios {

@@ -87,8 +87,14 @@ fn caveats(found: Survey) -> List<Text> {
     lines.push("Couldn't examine: {counted(found.undated(), "file")}")
   }
 
-  if not found.is_complete() {
+  if not found.is_fully_read() {
     lines.push("The survey is incomplete, so there may be more files and growth than it shows.")
+  }
+
+  if found.mismatch == :account_changed {
+    lines.push(
+      "The account changed during the survey, so the leftover may hide a family. Run it again."
+    )
   }
 
   lines

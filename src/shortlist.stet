@@ -20,6 +20,8 @@ pub type Shortlist {
     @offered.count(each => each == key) <= (@votes.get(key) else 0) + @rounds
   }
 
+  claim every key, votes in @votes { votes <= @offered.count(each => each == key) }
+
 pub fn Shortlist.new(capacity: Size) -> Shortlist {
   claim result.capacity == capacity and result.offered.size == 0
 

@@ -9,7 +9,7 @@ const now = Moment.from_seconds(1_800_000_000)
 data Daily { prefix: Str, size: Int, newest: Int }
 
 fn counts_of(families: [Daily], rarity: Int = 1000) -> Counts {
-  var census = Census.new(families.map(each => shape_of("{each.prefix}0").key))
+  var census = Census.new(families.map(each => shape_of("{each.prefix}0").key), spare: 0)
   for family in families {
     for number in 0..family.size {
       file = shape_of("{family.prefix}{number}")
@@ -77,7 +77,7 @@ test "a small young family beside a flood is still steady" {
 test "the families of an account that has just been copied in aren't one flood" {
   age = each(3h, day * 3)
   prefixes = ["mail", "order", "photo"]
-  var census = Census.new(prefixes.map(prefix => shape_of("{prefix}0").key))
+  var census = Census.new(prefixes.map(prefix => shape_of("{prefix}0").key), spare: 0)
   for prefix in prefixes {
     for number in 0..30 {
       census.add(shape_of("{prefix}{number}"), now - age - 1m * number, now)

@@ -1,7 +1,7 @@
 // Surveys a tree in two walks. The first reads only names, to learn which families are large. The
 // second counts, so the totals agree with each other even if files come and go meanwhile. Rarely,
-// both have to be made again.
-import ./census { Census, Counts, has_family, is_large_among, is_main_among }
+// both have to be made again: if the account changed, or files from the future crowded the list.
+import ./census { Census, Counts, has_family, is_large_among, is_main_among, is_same_mix }
 import ./past { is_large }
 import ./shapes { Shape }
 import ./shortlist { Key, Shortlist }
@@ -10,10 +10,14 @@ import ./walk { Detail, Omissions }
 // A family is found if it has more than one file in this many.
 pub const usual_rarity = 5000
 
+// Why the count and the first walk disagree about a main family.
+pub type Mismatch = account_changed | read_failed
+
 pub data Survey {
   counts: Counts,
   hard_linked: Int,
   omissions: Omissions,
+  mismatch: Mismatch?,
   first_met: ProofOnly<List<Key>>,  // each file's key, as the first walk met it
 }
 
@@ -21,7 +25,9 @@ pub fn Survey.undated(self) -> Int {
   @counts.families.sum(family => family.tally.ages.undated) + @counts.leftover.ages.undated
 }
 
-pub fn Survey.is_complete(self) -> Bool { @omissions.unreadable.count == 0 and @undated() == 0 }
+pub fn Survey.is_fully_read(self) -> Bool { @omissions.unreadable.count == 0 and @undated() == 0 }
+
+pub fn Survey.is_complete(self) -> Bool { @is_fully_read() and @mismatch is none }
 
 // A walk that couldn't read a folder may have missed a family there, even if the count could read
 // it.
@@ -53,6 +59,11 @@ pub fn run(top: Path, rarity: Size = usual_rarity) -> Survey {
     }
   }
 
+  // Walks that meet the same families, in any order, never disagree.
+  claim if succeeds and is_same_mix(result.first_met, result.counts.counted) {
+    result.mismatch is none
+  }
+
   // It isn't called complete if any of its walks left a gap.
   claim if succeeds and result.is_complete() {
     every walk.walk returned omissions { omissions.unreadable.count == 0 }
@@ -60,17 +71,29 @@ pub fn run(top: Path, rarity: Size = usual_rarity) -> Survey {
 
   // However many files there are, it makes room for a fixed number of families.
   claim before Shortlist.new(capacity) { capacity < rarity }
-  claim before Census.new(shortlisted) { shortlisted.size < 2 * rarity }
+  claim before Census.new(shortlisted, _) { shortlisted.size < 2 * rarity }
+
+  found = attempt(top, rarity)
+  if found.mismatch is none { return found }
+
+  // Most changes happen once, and a family that was only cleaned up needs no warning.
+  var again = attempt(top, rarity)
+  again.allow_for(found.omissions)
+  again
+}
+
+fn attempt(top: Path, rarity: Size) -> Survey {
+  require rarity >= 1
 
   (likely, unlisted) = likely_families(top, :names, rarity)
-  var found = count(top, likely.keys(), rarity, likely.offered)
+  var found = count(top, likely.keys(), rarity, likely, unlisted)
   found.allow_for(unlisted)
   if not is_large(likely.rounds, found.counts.past.count, rarity) { return found }
 
   // Names don't show which files are dated in the future. There were enough of those to crowd out
   // a family that's large among the rest, and missing it would change the growth.
   (dated, unlisted_again) = likely_families(top, :dates, rarity)
-  var recounted = count(top, likely.keys() + dated.keys(), rarity, likely.offered)
+  var recounted = count(top, likely.keys() + dated.keys(), rarity, likely, unlisted)
   recounted.allow_for(found.omissions)
   recounted.allow_for(unlisted_again)
   recounted
@@ -95,8 +118,31 @@ fn likely_families(top: Path, detail: Detail, rarity: Size) -> (Shortlist, Omiss
   (shortlist, omissions)
 }
 
-fn count(top: Path, shortlisted: [Key], rarity: Size, first_met: ProofOnly<List<Key>>) -> Survey {
-  claim if succeeds { result.first_met == first_met }
+// The count is compared with `likely` and `unlisted`, which the first walk found and left out.
+fn count(
+  top: Path,
+  shortlisted: [Key],
+  rarity: Size,
+  likely: Shortlist,
+  unlisted: Omissions,
+) -> Survey {
+  claim if succeeds { result.first_met == likely.offered }
+  claim if succeeds and result.mismatch is none and rarity == 5000 and likely.capacity == 4999 {
+    every key: Key {
+      if is_main_among(result.counts.counted, key, result.counts.seen)
+          or is_main_among(result.first_met, key, max(result.first_met.size, result.counts.seen)) {
+        has_family(result.counts.families, key)
+      }
+    }
+  }
+
+  claim if succeeds
+      and likely.capacity == rarity - 1
+      and (every key, _ in likely.votes { shortlisted.has(key) })
+      and is_same_mix(result.first_met, result.counts.counted) {
+    result.mismatch is none
+  }
+
   claim if succeeds {
     every key in shortlisted {
       if is_large_among(result.counts.counted, key, rarity) {
@@ -105,20 +151,37 @@ fn count(top: Path, shortlisted: [Key], rarity: Size, first_met: ProofOnly<List<
     }
   }
 
-  var census = Census.new(shortlisted), hard_linked = 0
+  var census = Census.new(shortlisted, spare: likely.capacity), hard_linked = 0
   omissions = walk.walk(top, :dates, (trail, files) => {
     invariant every key in shortlisted { census.is_shortlisted(key) }
+    invariant census.unexpected.capacity == likely.capacity
 
     // The clock is read after the dates, so a file made during the survey isn't in the future.
     now = Clock.now()
     folder = Shape.of_folder(trail)
     for file in files {
       invariant every key in shortlisted { census.is_shortlisted(key) }
+      invariant census.unexpected.capacity == likely.capacity
 
       census.add(folder.child(file.name, file.is_folder), file.date, now)
       if file.is_hard_linked { hard_linked += 1 }
     }
   })
 
-  Survey { counts: census.finish(rarity), hard_linked, omissions, first_met }
+  var mismatch: Mismatch? = none
+  if census.disagrees_with(likely, rarity) {
+    mismatch = if omissions.unreadable == unlisted.unreadable {
+      :account_changed
+    } else {
+      :read_failed
+    }
+  }
+
+  Survey {
+    counts: census.finish(rarity),
+    hard_linked,
+    omissions,
+    mismatch,
+    first_met: likely.offered,
+  }
 }

@@ -140,3 +140,21 @@ test "a folder that only the first walk couldn't read is reported" {
   found = run("top")
   expect found.counts.seen == 10 and found.omissions.unreadable.count == 1
 }
+
+test "an account that holds still is never said to have changed" (
+  batches: Batches,
+  flood: FloodSize,
+  rarity: Rarity,
+) {
+  make("alone", day)
+  make_batches(batches.map(batch => Dated { batch, newest: 0 }), 0s)
+  make_lone_files(0, flood, -day)
+  expect run("top", rarity).mismatch is none
+}
+
+test "nor is one whose reads keep failing" {
+  for number in 0..20 { Fs.files["top/job{number}"] = [] }
+  Fs.failing_calls = [3, each(20..40)]
+  found = run("top") catch io.Error { path: "top", .. } { return }
+  expect found.mismatch != :account_changed and not found.is_complete()
+}
