@@ -8,8 +8,10 @@ fn shape_of(path: Str) -> Shape {
 }
 
 // Returns the template of paths that are separated by spaces, or none if they aren't one family.
-fn template_of(paths: Str) -> Text? {
-  members = paths.words().map(path => shape_of(path))
+fn template_of(paths: Str) -> Text? { template_of_all(paths.words().map(path => copy path)) }
+
+fn template_of_all(paths: [Text]) -> Text? {
+  members = paths.map(path => shape_of(path))
   var template = Template.of(members[0])
   for member in members {
     if member.key != members[0].key { return none }
@@ -43,6 +45,16 @@ test "neither a month's name nor a comma in a session's id splits a family" {
   expect template_of("2026/July/1.log 2026/June/2.log") == "2026/<date>/<n>.log"
   expect template_of("sess_k3J9vq0D8h2mFl5ap7R1tcu6be sess_Zy9xW8,U7tq0D8h2mFl5ap7R1t")
     == "sess_<random>"
+}
+
+test "a mailbox is one family, whatever its messages' flags" {
+  flags = ["", "S", "RS", "FS", "ST", "Sab"]
+  messages = List.filled_by(600, number => {
+    unique = "{1_767_657_600 + 977 * number}.M{20_046 + 31 * number}P{2137 + number}"
+    "mail/cur/{unique}.mail,S={4061 + 7 * number}:2,{flags[number % 6]}"
+  })
+
+  expect template_of_all(messages) == "mail/cur/<n>.M<random>.mail,S=<n>:2,<flags>"
 }
 
 test "a session's lock isn't taken for a session" {
