@@ -57,6 +57,32 @@ test "a mailbox is one family, whatever its messages' flags" {
   expect template_of_all(messages) == "mail/cur/<n>.M<random>.mail,S=<n>:2,<flags>"
 }
 
+type LetterNumber = Int where 0 <= it < 52
+type Flags = drawn(List<LetterNumber>) | like_a_month | like_a_hash
+
+fn Flags.letters(self) -> Text {
+  match self {
+    :drawn(numbers) => numbers.map(number => base62[10 + number]).utf8_lossy()
+    :like_a_month => "Sep"
+    :like_a_hash => "DFabcd"
+  }
+}
+
+test "no flags tell two messages apart, and they're shown as they are unless they vary" (
+  name: Text,
+  first: Flags,
+  second: Flags,
+) {
+  (one, other) = (first.letters(), second.letters())
+  template = template_of_all(["{name}:2,{one}", "{name}:2,{other}"])
+  expect template == "{name}:2,{if one == other { one } else { "<flags>" }}"
+}
+
+test "only letters that close a file's name are flags" {
+  expect template_of(each("a:2,S/ a:2,R/", "a:2,S.txt a:2,R.txt", "a:1,S a:1,R", "a2,S a2,R"))
+    is none
+}
+
 test "a session's lock isn't taken for a session" {
   expect template_of("sess_8f14e45fceea167a5a36de sess_8f14e45fceea167a5a36de-lock") is none
 }
