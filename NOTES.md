@@ -34,7 +34,8 @@
 - In a tree that's both deep and branching, the system's limit on open files may be reached. The folders that this keeps closed are reported as unreadable.
 
 **Templates**
-- A template's parts are `<date>`, `<n>`, `<hex>`, `<uuid>` and `<random>`. A part that's the same throughout a family is shown as it is.
+- A template's parts are `<date>`, `<n>`, `<hex>`, `<uuid>`, `<random>` and `<flags>`. A part that's the same throughout a family is shown as it is.
+- The flags are the ASCII letters, if any, that end a file's name after `:2,`. They never tell families apart. A folder has none.
 - Counters, hashes, random text and dates with no separators can stand for each other, and the widest kind names the part.
 - The English name of a month or a weekday, with any digits that touch it, is such a date.
 - A word that runs straight into a hash of 12 or more hex digits tells families apart. So does the prefix of a temporary file from PHP, Python or mktemp.

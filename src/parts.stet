@@ -16,12 +16,13 @@ const min_hash_size = 12
 
 // Parts of one class can stand for each other in a family. A hash is sometimes all digits, and a
 // counter sometimes reads as a date, so those can't be told apart in a single name.
-pub type Class = date | uuid | identifier
+pub type Class = date | uuid | flags | identifier
 
 // Within a class, each kind includes those above it.
 pub table Kind | label: Str | class: Class {
   date         | "<date>"   | :date
   uuid         | "<uuid>"   | :uuid
+  flags        | "<flags>"  | :flags
   compact_date | "<date>"   | :identifier
   number       | "<n>"      | :identifier
   hex          | "<hex>"    | :identifier
@@ -32,7 +33,9 @@ pub fn Kind.or_wider(self, other: Kind) -> Kind {
   if Int(other) > Int(self) { other } else { self }
 }
 
-pub data Part { kind: Kind, start: Size, end: Size } where start < end
+// A message may have no flags.
+pub data Part { kind: Kind, start: Size, end: Size }
+  where start < end or (start == end and kind is :flags)
 
 // Returns the parts from left to right. They don't overlap.
 pub fn find(name: [u8], is_folder: Bool) -> List<Part> {
@@ -40,6 +43,14 @@ pub fn find(name: [u8], is_folder: Bool) -> List<Part> {
     return [Part { kind: kind_of(name), start: 0, end: name.size }]
   }
 
+  if not is_folder and flags_part(name) is some(flags) {
+    return scan(name[..flags.start]) + [flags]
+  }
+
+  scan(name)
+}
+
+fn scan(name: [u8]) -> List<Part> {
   var parts = List<Part>(), at: Size = 0
   while at < name.size {
     if part_at(name, at) is some(part) {
@@ -57,6 +68,12 @@ pub fn find(name: [u8], is_folder: Bool) -> List<Part> {
 fn is_shard(name: [u8]) -> Bool {
   (1 <= name.size <= 2 and name.is_ascii())
     or (3 <= name.size <= 4 and name.skip(0, hex_digits) == name.size)
+}
+
+// A mailbox ends each message's name with ":2," and a letter for each flag, such as S for seen.
+fn flags_part(name: [u8]) -> Part? {
+  start = 1 + try name.find_last_where(byte => not letters.has(byte))
+  if name[..start].ends_with(":2,") { Part { kind: :flags, start, end: name.size } } else { none }
 }
 
 // The narrowest kind that describes the text of a part.

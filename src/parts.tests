@@ -40,7 +40,7 @@ test marked {
   "job-123e4567-e89b-12d3-a456-426614174000.log" => "job-<uuid>.log"
   "cache_-x7Q_b2-ZkP9wLm3Rt8vYq_thumb.png" => "cache_<random>_thumb.png"
   "20270106T123045Z.json"                  => "<date>T<n>Z.json"
-  "1767657600.M20046P2137.mail,S=4061:2,"  => "<n>.<random>.mail,S=<n>:<n>,"
+  "1767657600.M20046P2137.mail,S=4061:2,"  => "<n>.<random>.mail,S=<n>:<n>,<flags>"
   "phpBanana"                              => "php<random>"
   "tmpa_banana.txt"                        => "tmp<random>.txt"
   "img.ILhnea"                             => "img.<random>"
