@@ -142,11 +142,25 @@ fn dated(format: Str, date: time.Date) -> Text {
     .replace("%y", (date.year % 100).zero_pad(2))
     .replace("%m", date.month.zero_pad(2))
     .replace("%d", date.day.zero_pad(2))
+    .replace("%e", "{date.day}".pad_start(2))
     .replace("%B", month)
     .replace("%b", month.first_bytes(3))
     .replace("%^b", month.first_bytes(3).upper_ascii())
     .replace("%A", weekday)
     .replace("%a", weekday.first_bytes(3))
+}
+
+fn daily_names(format: Str, count: Size) -> List<Text> {
+  List.filled_by(
+    count,
+    days => dated(format, time.date(Moment.from_seconds(1_800_000_000) - 24h * days)),
+  )
+}
+
+test "a day that's padded with a space doesn't split a family" {
+  names = daily_names("logs/report %b %e %Y.txt", 300)
+  expect names.has("logs/report Dec 26 2026.txt") and names.has("logs/report Jan  6 2027.txt")
+  expect template_of_all(names) == "logs/report <date>.txt"
 }
 
 test "a year of a daily job's files is one family, however it writes the date" {
@@ -168,11 +182,7 @@ test "a year of a daily job's files is one family, however it writes the date" {
     "dump %a %b %d 12:00:00 UTC %Y.sql",
   )
 
-  keys = List.filled_by(365, days => {
-    shape_of(dated(format, time.date(Moment.from_seconds(1_800_000_000) - 24h * days))).key
-  })
-
-  expect Set.of(keys).size == 1
+  expect Set.of(daily_names(format, 365).map(name => shape_of(name).key)).size == 1
 }
 
 table Name | text: Str {
