@@ -143,6 +143,7 @@ fn dated(format: Str, date: time.Date) -> Text {
     .replace("%m", date.month.zero_pad(2))
     .replace("%d", date.day.zero_pad(2))
     .replace("%e", "{date.day}".pad_start(2))
+    .replace("%-d", "{date.day}")
     .replace("%B", month)
     .replace("%b", month.first_bytes(3))
     .replace("%^b", month.first_bytes(3).upper_ascii())
@@ -183,6 +184,41 @@ test "a year of a daily job's files is one family, however it writes the date" {
   )
 
   expect Set.of(daily_names(format, 365).map(name => shape_of(name).key)).size == 1
+}
+
+test "however a day is padded, a year of them is one family, with the template that zeros give" {
+  prefix = each("", "log ", "log_", "log - ", "%a, ", "old logs/")
+  layout = each(
+    "%b %d %Y",
+    "%B %d, %Y",
+    "%b. %d",
+    "%b-%d",
+    "%a %b %d 12:00:00 UTC %Y",
+    "%d %b %Y",
+    "%d %B",
+    "%d-%b-%y",
+    "%d%b%Y",
+    "%d.%m.%Y",
+    "%m-%d-%Y",
+    "%Y-%m-%d",
+    "%Y %b %d",
+  )
+
+  format = "{prefix}{layout}.txt"
+  with_zeros = template_of_all(daily_names(format, 365))
+  expect with_zeros is not none
+  expect template_of_all(daily_names(format.replace("%d", each("%e", "%-d")), 365)) == with_zeros
+}
+
+test "spaces that aren't before a day still tell families apart" {
+  (one, other) = each(
+    ("job  6.txt", "job 26.txt"),
+    ("job_ 6.txt", "job_26.txt"),
+    ("Jan  notes.txt", "Jan notes.txt"),
+    ("log 26 Jan.txt", "log26 Jan.txt"),
+  )
+
+  expect template_of_all([one, other]) is none
 }
 
 table Name | text: Str {
