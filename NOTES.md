@@ -38,6 +38,7 @@
 - The flags are the ASCII letters, if any, that end a file's name after `:2,`. They never tell families apart. A folder has none.
 - Counters, hashes, random text and dates with no separators can stand for each other, and the widest kind names the part.
 - The English name of a month or a weekday, with any digits that touch it, is such a date.
+- A day may be padded with a space. So spaces before a part don't tell families apart if they start the name, if the part is a date, or if it's beside the name of a month or a weekday. A template shows as many as all its names have. The one space that ends a word still counts, so `Jan 6` and `Dec26` are two families.
 - A word that runs straight into a hash of 12 or more hex digits tells families apart. So does the prefix of a temporary file from PHP, Python or mktemp.
 - A folder's name of one or two characters, or of up to four hex digits, is taken for a cache's shard.
 - Past 24 folders or 500 bytes, the rest of a path's folders are shown as `<more>`, and don't tell families apart.

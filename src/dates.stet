@@ -4,6 +4,7 @@ import time
 const digits = ascii_set("0123456789")
 const letters = ascii_set_where(c => c.is_letter())
 const separators = ascii_set("-_. ")
+const punctuation = ascii_set("-_., ")
 
 const weekdays: [Str; 7] = [
   "Monday", "Tuesday", "Wednesday", "Thursday", "Friday", "Saturday", "Sunday",
@@ -44,6 +45,7 @@ fn layout_end(name: [u8], start: Size, layout: [Field], separator: u8) -> Size? 
     if index > 0 {
       if name.get(at) != separator { return none }
       at += 1
+      if field is :day and name.get(at) == ' ' { at += 1 }  // It may be padded.
     }
 
     end = field_end(name, at)
@@ -96,6 +98,18 @@ pub fn named_end(name: [u8], start: Size) -> Size? {
   } else {
     none
   }
+}
+
+// Whether the name of a month or a weekday is next to the text from `start` to `end`, or in it, as
+// one is beside a day.
+pub fn is_beside_name(name: [u8], start: Size, end: Size) -> Bool {
+  require start <= end <= name.size
+
+  before = name[..start].trim_chars(punctuation)
+  word_start = (before.find_last_where(byte => not letters.has(byte)) else -1) + 1
+  named_end(before, word_start) is not none
+    or named_end(name, start) is not none
+    or named_end(name, name.skip(end, punctuation)) is not none
 }
 
 // Whether a number reads as YYYYMMDD, which hours, minutes and seconds may follow.

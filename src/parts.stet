@@ -33,9 +33,12 @@ pub fn Kind.or_wider(self, other: Kind) -> Kind {
   if Int(other) > Int(self) { other } else { self }
 }
 
-// A message may have no flags.
-pub data Part { kind: Kind, start: Size, end: Size }
-  where start < end or (start == end and kind is :flags)
+pub data Part {
+  kind: Kind,
+  start: Size,
+  end: Size,
+  padding: Size = 0,  // how many of the spaces just before it don't tell families apart
+} where start < end or (start == end and kind is :flags)  // A message may have no flags.
 
 // Returns the parts from left to right. They don't overlap.
 pub fn find(name: [u8], is_folder: Bool) -> List<Part> {
@@ -54,7 +57,7 @@ fn scan(name: [u8]) -> List<Part> {
   var parts = List<Part>(), at: Size = 0
   while at < name.size {
     if part_at(name, at) is some(part) {
-      parts.push(part)
+      parts.push(Part { ..part, padding: padding_of(name, part) })
       at = part.end
     } else {
       at = max(name.skip(at, letters), at + 1)
@@ -62,6 +65,15 @@ fn scan(name: [u8]) -> List<Part> {
   }
 
   parts
+}
+
+// A day may be padded with a space, as in "Jan  6". One name can't show which spaces are always
+// there, so they're all taken for padding, but for one that ends a word.
+fn padding_of(name: [u8], part: Part) -> Size {
+  if name.get(part.start - 1) != ' ' { return 0 }
+  previous = name[..part.start].find_last_where(byte => byte != ' ') else return part.start
+  if part.kind is not :date and not dates.is_beside_name(name, part.start, part.end) { return 0 }
+  part.start - previous - if alphanumerics.has(name[previous]) { 2 } else { 1 }
 }
 
 // Caches spread their files over folders that are named for the start of a hash, such as "f/3a/".

@@ -202,6 +202,8 @@ test "however a day is padded, a year of them is one family, with the template t
     "%m-%d-%Y",
     "%Y-%m-%d",
     "%Y %b %d",
+    "%a, %d",
+    "%Y/%m/%d",
   )
 
   format = "{prefix}{layout}.txt"
