@@ -33,12 +33,9 @@ pub fn Kind.or_wider(self, other: Kind) -> Kind {
   if Int(other) > Int(self) { other } else { self }
 }
 
-pub data Part {
-  kind: Kind,
-  start: Size,
-  end: Size,
-  padding: Size = 0,  // how many of the spaces just before it don't tell families apart
-} where start < end or (start == end and kind is :flags)  // A message may have no flags.
+// A message may have no flags.
+pub data Part { kind: Kind, start: Size, end: Size }
+  where start < end or (start == end and kind is :flags)
 
 // Returns the parts from left to right. They don't overlap.
 pub fn find(name: [u8], is_folder: Bool) -> List<Part> {
@@ -57,7 +54,7 @@ fn scan(name: [u8]) -> List<Part> {
   var parts = List<Part>(), at: Size = 0
   while at < name.size {
     if part_at(name, at) is some(part) {
-      parts.push(Part { ..part, padding: padding_of(name, part) })
+      parts.push(Part { ..part, start: padded_start(name, part) })
       at = part.end
     } else {
       at = max(name.skip(at, letters), at + 1)
@@ -68,13 +65,16 @@ fn scan(name: [u8]) -> List<Part> {
 }
 
 // A day may be padded with a space, as in "Jan  6". One name can't show which spaces are always
-// there, so they're all taken for padding, but for one that ends a word.
-fn padding_of(name: [u8], part: Part) -> Size {
-  if name.get(part.start - 1) != ' ' { return 0 }
-  previous = name[..part.start].find_last_where(byte => byte != ' ') else return part.start
-  if part.kind is not :date and not dates.is_beside_name(name, part.start, part.end) { return 0 }
-  part.start - previous - if alphanumerics.has(name[previous]) { 2 } else { 1 }
+// there, so they all go with the part, but for one that ends a word.
+fn padded_start(name: [u8], part: Part) -> Size {
+  if name.get(part.start - 1) != ' ' { return part.start }
+  previous = name[..part.start].find_last_where(byte => byte != ' ') else return 0
+  may_be_day = part.kind is :date or dates.is_beside_name(name, part.start, part.end)
+  if not may_be_day { return part.start }
+  previous + if alphanumerics.has(name[previous]) { 2 } else { 1 }
 }
+
+pub fn padding_size(text: [u8]) -> Size { text.skip(0, " ") }
 
 // Caches spread their files over folders that are named for the start of a hash, such as "f/3a/".
 fn is_shard(name: [u8]) -> Bool {
@@ -89,7 +89,8 @@ fn flags_part(name: [u8]) -> Part? {
 }
 
 // The narrowest kind that describes the text of a part.
-pub fn kind_of(text: [u8]) -> Kind {
+pub fn kind_of(padded: [u8]) -> Kind {
+  text = padded[padding_size(padded)..]
   if text.skip(0, digits) == text.size {
     if dates.is_compact(text) { :compact_date } else { :number }
   } else if dates.named_end(text, 0) == text.size {

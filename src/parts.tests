@@ -95,7 +95,7 @@ test "nearly all of a generator's names get the same template" {
 test "the parts of any name are inside it, in order" (name: List<u8>, is_folder: Bool) {
   var at = 0
   for part in find(name, is_folder) {
-    expect at <= part.start - part.padding and part.end <= name.size
+    expect at <= part.start and part.end <= name.size
     at = part.end
   }
 }

@@ -31,7 +31,7 @@ pub fn Shape.child(self, name: [u8], is_folder: Bool) -> Shape {
 fn Shape.append(edit self, name: [u8], is_folder: Bool) {
   var at = 0
   for part in parts.find(name, is_folder) {
-    @key.extend(name[at..part.start - part.padding])
+    @key.extend(name[at..part.start])
     @key.extend([0, u8(Int(part.kind.class))])
     @parts.push(Part { ..part, start: @path.size + part.start, end: @path.size + part.end })
     at = part.end
@@ -47,27 +47,26 @@ fn Shape.append(edit self, name: [u8], is_folder: Bool) {
 
 fn Shape.text_of(self, part: Part) -> [u8] { @path[part.start..part.end] }
 
-// What a family's members have in one part: the padding and the stem that they all start with, and
-// then text of some kind.
-type Slot { padding: Size, stem_size: Size, kind: Kind, varies: Bool = false }
+// What a family's members have in one part: a stem that they all start with, and then text of
+// some kind.
+type Slot { stem_size: Size, kind: Kind, varies: Bool = false }
 
-// June and July only happen to start alike.
+// June and July only happen to start alike, so the stem of such a part is just its padding.
 fn has_stem(kind: Kind) -> Bool { kind is :number | :hex | :random }
 
-fn Slot.of(text: [u8], part: Part) -> Slot {
-  Part { kind, padding, .. } = part
-  if not has_stem(kind) { return Slot { padding, stem_size: 0, kind } }
+fn Slot.of(text: [u8], kind: Kind) -> Slot {
+  if not has_stem(kind) { return Slot { stem_size: parts.padding_size(text), kind } }
   stem_size = text.find_where(byte => byte.is_digit()) else text.size
-  Slot { padding, stem_size, kind: parts.kind_of(text[stem_size..]) }
+  Slot { stem_size, kind: parts.kind_of(text[stem_size..]) }
 }
 
 fn Slot.widen(edit self, first: [u8], text: [u8]) {
   if text == first { return }
   @varies = true
+  while not text.starts_with(first[..@stem_size]) { @stem_size -= 1 }
   if @kind.class is not :identifier { return }
 
-  if not has_stem(parts.kind_of(text)) { @stem_size = 0 }
-  while not text.starts_with(first[..@stem_size]) { @stem_size -= 1 }
+  if not has_stem(parts.kind_of(text)) { @stem_size = min(@stem_size, parts.padding_size(text)) }
   for member in [first, text] { @kind = @kind.or_wider(parts.kind_of(member[@stem_size..])) }
 }
 
@@ -80,7 +79,7 @@ pub spec fn Template.key(self) -> [u8] { @first.key }
 pub fn Template.of(take first: Shape) -> Template {
   claim result.key() == old first.key
 
-  slots = first.parts.map(part => Slot.of(first.text_of(part), part))
+  slots = first.parts.map(part => Slot.of(first.text_of(part), part.kind))
   Template { first, slots }
 }
 
@@ -89,10 +88,7 @@ pub fn Template.widen(edit self, member: Shape) {
   claim @key() == old @key()
 
   for index, part in @first.parts {
-    other = member.parts[index]
-    edit slot = @slots[index]
-    slot.padding = min(slot.padding, other.padding)
-    slot.widen(@first.text_of(part), member.text_of(other))
+    @slots[index].widen(@first.text_of(part), member.text_of(member.parts[index]))
   }
 }
 
@@ -100,8 +96,6 @@ pub fn Template.bytes(self) -> List<u8> {
   var bytes = List<u8>(), at = 0
   for index, part in @first.parts {
     slot = @slots[index]
-    bytes.extend(@first.path[at..part.start - part.padding])
-    at = part.start - slot.padding
     if not slot.varies { continue }
     bytes.extend(@first.path[at..part.start + slot.stem_size])
     bytes.extend(slot.kind.label)
