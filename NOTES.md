@@ -1,15 +1,7 @@
 # Notes
 
 ## Open questions
-- **What does "steady" mean?** Here it means that a family's size holds still. One that gains files at a constant pace and never loses any is growing unchecked.
-- **Is a young family being cleaned up, or has it only just begun?** File ages can't tell the two apart. A ten-day flood with 45% of the account is called steady. So the forecast also gives the earliest case, in which nothing is cleaned up, though that takes `--limit`.
-- **Should a very new flood, or a second one, be forecast at its full speed?** 20,000 files in two hours count as 20,000 a day, and a flood's second day counts as a whole one. Three days at 10,000 a day count as 1,071 a day if 20,000 came at once 100 days ago, since that looks like a quarterly job. These forecasts err late. The alternative would take one-off batches for floods.
-- **Is a burst from the last 14 days still going?** 5,000 files added to an old family ten days ago count as 5,000 a day, since the full account may be all that stopped them. For a one-off import, the forecast errs early.
-- **How long may a cleanup keep files?** Here it's under 35 days, so logs that are kept for 90 are called growing.
-- **Is it worth another walk to tell more programs apart?** One name can't show where a word ends and short or non-hex random text begins. So `cacheAb3dE9` and `exportX7kQ2p` in one folder are one family, `<random>`, and if one is steady and the other abandoned, it's called growing.
 - **Should a folder that vanishes just before it's entered be reported?** It's taken to have been removed, as a busy account's job folders are all the time. One rename is always noticed, since another walk sees the folder. But a folder that's renamed again and again, at just that point in both walks, isn't seen at all, and nothing says so.
-- **Are hard links one file or several?** Each name is counted, since remembering which were seen would take memory for each. The report says how many there were, and the forecast errs early.
-- **Does it have to run on Linux before 5.8?** Those systems don't tell mounts apart, so there it goes by the device alone, and enters a bind mount from the same disk.
 
 ## Rules that must always hold
 1. The families' counts and the leftover count add up exactly to the files seen.
@@ -17,7 +9,7 @@
 3. A file dated in the future is counted, but never feeds a growth rate: the verdicts, the growth and the busiest day are what they would be without it.
 4. A large family is never missed or undercounted, wherever its files come in the listing, if the account holds still. If it changes, no main family goes missing without a word. A main family has at least 20 files, and over 1% of those seen.
 5. The forecast never promises more days than the measured growth allows.
-6. The survey changes nothing in the account, and never leaves it by a link or a mount.
+6. The survey changes nothing in the account, and never leaves it by a link, or by a mount that the system tells apart.
 7. If part of the account couldn't be read, the report says so.
 
 ## Other rules
@@ -25,6 +17,8 @@
 - Everything below the top folder counts as a file, including folders, links and mount points. A folder's name ends with a slash.
 - A family needs at least 10 files, and more than 1 in 5,000 of the account's. It's enough if that holds among the files that are dated in the past. Its files may be in many folders, if those share a template too.
 - Beyond `--top`, any family with a tenth of the account's growth is listed too. The rest join the leftover, and still count in the forecast.
+- Each name of a hard-linked file counts as a file, and the report says how many there were.
+- Before Linux 5.8, a mount is told by its device alone, so a bind mount from the same disk is entered.
 - Listing a folder may update its access time, as `ls` does.
 - A file that vanishes before it's examined isn't counted. One that can't be examined is counted with no date, and makes the survey incomplete.
 - A folder that any of the walks couldn't read makes the survey incomplete, since a family in it may have been missed.
@@ -39,7 +33,7 @@
 - Counters, hashes, random text and dates with no separators can stand for each other, and the widest kind names the part.
 - The English name of a month or a weekday, with any digits that touch it, is such a date.
 - A day may be padded with a space. So spaces before a part don't tell families apart if they start the name, if the part is a date, or if it's beside the name of a month or a weekday. A template shows as many as all its names have. The one space that ends a word still counts, so `Jan 6` and `Dec26` are two families.
-- A word that runs straight into a hash of 12 or more hex digits tells families apart. So does the prefix of a temporary file from PHP, Python or mktemp.
+- A word that runs straight into a hash of 12 or more hex digits tells families apart. So does the prefix of a temporary file from PHP, Python or mktemp. One that runs into shorter or non-hex random text doesn't, so `cacheAb3dE9` and `exportX7kQ2p` are one family, with one verdict.
 - A folder's name of one or two characters, or of up to four hex digits, is taken for a cache's shard.
 - Past 24 folders or 500 bytes, the rest of a path's folders are shown as `<more>`, and don't tell families apart.
 - Bytes that aren't safe to print are shown as `\xNN`. The three samples are a fair draw, and the same in each run.
@@ -49,12 +43,14 @@
 - A folder whose name holds a year-first date is taken for a copy made that day. It, and everything below it at any depth, is dated no earlier than that day's start in UTC. A file that's dated in the future, or has no date, stays so.
 - Such a date is 2027-01-05, with the same `-`, `_` or `.` in both places, or 20270105. Its month and day have two digits. No other digits touch it, but for a time after it as HH, HHMM or HHMMSS.
 - Of several dates on a path, the latest counts. One that's in the future, not on the calendar or in the top folder's own path is ignored.
+- Steady means that a family's size holds still. One that gains files at a constant pace and never loses any is growing unchecked.
 - A family is abandoned once it has been silent for 14 days, and for over twice its longest pause in the last 128. A pause doesn't count if those days had over ten times as many files after it as before. A factory that a full account has blocked for that long looks the same.
-- An active family with a file that's 35 days old is growing, unless it gains under 5% a year. Then it's steady, though its gain stays in the forecast.
-- A younger one is growing if it has over half of the account's files that are dated in the past, or if the newer half of its life has over twice the files of the older, and at least 20. Otherwise it's steady. So is one that has been quiet for longer than it was active, unless it has over half of those files.
+- A cleanup is taken to keep files for under 35 days. So an active family with a file that's 35 days old is growing, unless it gains under 5% a year. Then it's steady, though its gain stays in the forecast.
+- A younger one is growing if it has over half of the account's files that are dated in the past, or if the newer half of its life has over twice the files of the older, and at least 20. Otherwise it's taken to be cleaned up, and is steady, though it may have only just begun. So is one that has been quiet for longer than it was active, unless it has over half of those files.
 - Toward that half, a young family also counts the other young ones of up to twice its size, since one job may make several files. That leaves out any that has been silent for 14 days, or that came within a day and has been quiet for longer than that took.
 - A family is judged only if its files that are dated in the past would be a family by themselves, among the account's such files. Otherwise it's listed as not judged, and those files are judged with the ones that are in no family.
-- The pace is that of the four weeks up to the family's newest file. If its last days brought at least 20 files, and over twice as many as any such stretch before, the pace is theirs. No stretch is shorter than a day.
+- The pace is that of the four weeks up to the family's newest file. If its last days brought at least 20 files, and over twice as many as any such stretch before, the pace is theirs. No stretch is shorter than a day, and a day that has begun counts as a whole one.
+- A burst from the last 14 days is taken to be still going, since the full account may be all that stopped it. One that's no more than twice an earlier burst is taken for a periodic job, and is spread over the four weeks.
 - A family that has been silent for 14 days, and isn't abandoned, has just the files of those four weeks as its pace. They're spread over the silence, if that's longer.
 - The files that are in no family are judged together, as if they were one.
 
