@@ -84,6 +84,9 @@ pub fn run(top: Path, rarity: Size = usual_rarity) -> Survey {
 
 fn attempt(top: Path, rarity: Size) -> Survey {
   require rarity >= 1
+  claim if succeeds and result.omissions.unreadable.count == 0 {
+    every walk.walk returned omissions { omissions.unreadable.count == 0 }
+  }
 
   (likely, unlisted) = likely_families(top, :names, rarity)
   var found = count(top, likely.keys(), rarity, likely, unlisted)

@@ -99,6 +99,7 @@ pub fn walk(top: Path, detail: Detail, visit: fn(Trail, [File])) -> Omissions {
   var levels: List<Level> = [Level { handle: folder.into_handle(), trail: Trail {} }]
 
   while levels.pop() is some(popped) {
+    // A gap that has been noted stays noted.
     invariant every FileInfo.read_names returned answer {
       not is_gap(answer) or walker.omissions.unreadable.count > 0
     }
