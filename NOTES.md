@@ -1,16 +1,17 @@
 # Notes
 
 ## Open questions
-- **Should a folder that vanishes just before it's entered be reported?** It's taken to have been removed, as a busy account's job folders are all the time. One rename is always noticed, since another walk sees the folder. But a folder that's renamed again and again, at just that point in both walks, isn't seen at all, and nothing says so.
+- **Should a place's young lone files help a young family toward half of the account?** They're judged "as if they were one family", but "families keep their own verdicts". So a place counts the young families and places beside it, and a family counts only families. A job that writes as many numbered files as worded ones may then have its place called growing and its family steady. The earliest forecast covers both.
 
 ## Rules that must always hold
 1. The families' counts and the leftover count add up exactly to the files seen.
-2. Memory stays bounded, however many files a folder holds.
-3. A file dated in the future is counted, but never feeds a growth rate: the verdicts, the growth and the busiest day are what they would be without it.
+2. Memory stays bounded, however many files or subfolders a folder holds.
+3. A file dated in the future is counted, but never feeds a growth rate: the places, the verdicts, the growth and the busiest day are what they would be without it.
 4. A large family is never missed or undercounted, wherever its files come in the listing, if the account holds still. If it changes, no main family goes missing without a word. A main family has at least 20 files, and over 1% of those seen.
 5. The forecast never promises more days than the measured growth allows.
 6. The survey changes nothing in the account, and never leaves it by a link, or by a mount that the system tells apart.
 7. If part of the account couldn't be read, the report says so.
+8. The places shown and `elsewhere` add up exactly to the leftover. If the account holds still, no place is missed or miscounted, in whatever order its files come.
 
 ## Other rules
 **Counting**
@@ -21,6 +22,7 @@
 - Before Linux 5.8, a mount is told by its device alone, so a bind mount from the same disk is entered.
 - Listing a folder may update its access time, as `ls` does.
 - A file that vanishes before it's examined isn't counted. One that can't be examined is counted with no date, and makes the survey incomplete.
+- A folder that vanishes just before it's entered is taken as removed.
 - A folder that any of the walks couldn't read makes the survey incomplete, since a family in it may have been missed.
 - A folder whose mount can't be read isn't entered, and is reported as unreadable. If it's the top folder, the survey doesn't start.
 - If the count finds a main family that the first walk didn't, or under half of one that it did, the survey starts again, once. If that happens again, the report says that the account changed, and the exit code is 1. Where those two walks couldn't read the same folders, it reports the gaps instead, since the account may have held still.
@@ -48,11 +50,20 @@
 - A cleanup is taken to keep files for under 35 days. So an active family with a file that's 35 days old is growing, unless it gains under 5% a year. Then it's steady, though its gain stays in the forecast.
 - A younger one is growing if it has over half of the account's files that are dated in the past, or if the newer half of its life has over twice the files of the older, and at least 20. Otherwise it's taken to be cleaned up, and is steady, though it may have only just begun. So is one that has been quiet for longer than it was active, unless it has over half of those files.
 - Toward that half, a young family also counts the other young ones of up to twice its size, since one job may make several files. That leaves out any that has been silent for 14 days, or that came within a day and has been quiet for longer than that took.
-- A family is judged only if its files that are dated in the past would be a family by themselves, among the account's such files. Otherwise it's listed as not judged, and those files are judged with the ones that are in no family.
+- A family is judged only if its files that are dated in the past would be a family by themselves, among the account's such files. Otherwise it's listed as not judged, and those files are judged with the lone files around them.
 - The pace is that of the four weeks up to the family's newest file. If its last days brought at least 20 files, and over twice as many as any such stretch before, the pace is theirs. No stretch is shorter than a day, and a day that has begun counts as a whole one.
 - A burst from the last 14 days is taken to be still going, since the full account may be all that stopped it. One that's no more than twice an earlier burst is taken for a periodic job, and is spread over the four weeks.
 - A family that has been silent for 14 days, and isn't abandoned, has just the files of those four weeks as its pace. They're spread over the silence, if that's longer.
-- The files that are in no family are judged together, as if they were one.
+
+**Places**
+- A lone file is one that's in no family. Folders whose paths share a template count as one folder, and so does all that's shown as `<more>` below one. A folder itself lies in its parent.
+- Places are chosen from the files that are dated in the past, leaving aside each judged family that has over 1 in 20 of them. From the deepest folders up, a folder is a place if the remaining files below it that no deeper place took number at least 100, and over 1 in 20 of all that are dated in the past. The top folder is never one.
+- Every file, whatever its date, belongs to the deepest place above it. `--top` changes no place, verdict or forecast.
+- A place's lone files are judged as one family, along with the dated files of its families that aren't judged. Toward half of the account, they count other places as well as families. No family's verdict depends on a place.
+- One pool is judged as if it were a family, whatever its size, and counts no others toward that half. It has the lone files that are in no place, and those of a place with too few for a family. It also has a place's lone files that are 35 days old or more, if they're under 1 in 100 of its dated ones. Whether a place has too few is decided before those are taken out.
+- "Where the leftover is" has an entry for each place with at least 100 files in the leftover, which are its lone files and its unlisted families. The largest comes first, and ties go by path. With no such place, there's no section.
+- An entry has a line on its lone files and one on its smaller families, if it has any. The first gives a verdict only if they were judged by themselves. The gain of a family that isn't judged is never on the second.
+- `elsewhere` comes last, with the rest of the leftover's files and gain, including all of the pool's gain. Like the leftover, it has only a heading if it has no files.
 
 **The forecast**
 - It assumes that today's pace goes on, starts from the files seen, and rounds days down.
