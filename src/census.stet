@@ -1,45 +1,9 @@
 // Counts files exactly, under the families on a shortlist or else as leftovers.
-import xxh
-import ./ages { Ages, History }
+import ./ages { History }
 import ./past { Past, is_large }
 import ./shapes { Shape, Template }
 import ./shortlist { Key, Shortlist }
-
-const max_samples = 3
-
-// The samples are the paths with the lowest hashes. That makes them a fair draw, and the same in
-// every run.
-type Sample { hash: u64, path: List<u8> }
-type Samples = List<Sample> where it.size <= max_samples
-
-fn offer_sample(edit samples: Samples, path: [u8]) {
-  hash = xxh.xxh64(path)
-  rank = samples.count(sample => sample.hash <= hash)
-  if rank >= max_samples { return }
-  samples.truncate(max_samples - 1)
-  samples.insert(rank, Sample { hash, path })
-}
-
-pub type Tally { pub readonly ages: Ages = Ages.new(), samples: Samples = [] }
-
-pub fn Tally.count(self) -> Int { @ages.count() }
-
-pub fn Tally.sample_paths(self) -> List<List<u8>> { @samples.map(sample => sample.path).sorted() }
-
-fn Tally.add(edit self, path: [u8], date: Moment?, now: Moment) {
-  claim @count() == old @count() + 1
-  claim if date is some(moment) and moment > now { @ages.past == old @ages.past }
-
-  @ages.add(date, now)
-  offer_sample(edit @samples, path)
-}
-
-pub fn Tally.absorb(edit self, other: Tally) {
-  claim @count() == old @count() + other.count()
-
-  @ages.absorb(other.ages)
-  for sample in other.samples { offer_sample(edit @samples, sample.path) }
-}
+import ./tally { Tally }
 
 pub data Family { template: Template, tally: Tally }
 
@@ -67,7 +31,7 @@ pub type Census {
   pub readonly counted: ProofOnly<List<Key>> = proof_only([]),  // each file's key
   unseen_keys: Set<Key>,
   families: Map<Key, Family> = Map(),
-  leftover: Tally = Tally {},
+  leftover: Tally = Tally.new(),
   pub readonly unexpected: Shortlist,  // of the leftovers' keys
 }
   claim @families.values().sum(family => family.tally.count()) + @leftover.count() == @seen
@@ -122,7 +86,7 @@ pub fn Census.add(edit self, file: Shape, date: Moment?, now: Moment) {
     family.template.widen(file)
     family.tally.add(file.path, date, now)
   } else if @unseen_keys.swap_remove(file.key) {
-    var tally = Tally {}
+    var tally = Tally.new()
     tally.add(file.path, date, now)
     @families[file.key] = Family { template: Template.of(file), tally }
     prove @families.values() == (old @families).values() + [@families[file.key]]

@@ -1,10 +1,10 @@
 // Lays out the report.
-import ./census { Tally }
 import ./forecast { Filling, Gain }
 import ./growth { Growth, pace_days }
 import ./shapes { Shape }
 import ./summary { Row, Summary }
 import ./survey { Survey }
+import ./tally { Tally }
 import ./walk { Gaps }
 import ./wording { counted, escaped }
 

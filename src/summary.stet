@@ -1,9 +1,10 @@
 // Chooses the families to report, and adds up their growth.
-import ./census { Census, Counts, Family, Tally }
+import ./census { Census, Counts, Family }
 import ./forecast { Gain }
 import ./growth { Growth }
 import ./past { Past }
 import ./shapes { Shape }
+import ./tally { Tally }
 
 pub data Row { template: List<u8>, tally: Tally, growth: Growth }
 
