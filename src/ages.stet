@@ -5,6 +5,9 @@ pub const day = 24h
 // Long enough to show the rhythm of a monthly job.
 pub const history_days = 128
 
+// Cleanup jobs seldom keep files for more than a month, so an older file suggests there is none.
+pub const max_kept_days = 35
+
 pub data Span { newest: Duration, oldest: Duration } where 0s <= newest <= oldest
 
 fn Span.joined(self, other: Span?) -> Span {
@@ -12,17 +15,35 @@ fn Span.joined(self, other: Span?) -> Span {
   Span { newest: min(@newest, both.newest), oldest: max(@oldest, both.oldest) }
 }
 
+// The files on one side of `max_kept_days`.
+data Cohort { count: Size = 0, span: Span? = none } where (span is none) == (count == 0)
+
+fn Cohort.absorb(edit self, other: Cohort) {
+  span = other.span else return
+  self = Cohort { count: @count + other.count, span: span.joined(@span) }
+}
+
 // The ages of files that are dated in the past. Growth is estimated from this alone.
 pub type History {
   pub readonly count: Size = 0,
   pub readonly span: Span? = none,
   pub readonly by_day: [Size; history_days] = [0; history_days],  // by age in whole days
+  young: Cohort = Cohort {},
+  aged: Cohort = Cohort {},
 }
   claim (@span is none) == (@count == 0)
+  claim @young.count + @aged.count == @count
 
   // No file is newer than the newest, or older than the oldest.
   claim every days in 0..history_days {
     @by_day[days] == 0 or (@span is some(span) and span.newest / day <= days <= span.oldest / day)
+  }
+
+  // The same goes for each cohort.
+  claim every days in 0..history_days {
+    @by_day[days] == 0
+      or ((if days < max_kept_days { @young.span } else { @aged.span }) is some(span)
+        and span.newest / day <= days <= span.oldest / day)
   }
 
 // Whether `whole` runs from the newer of two spans' newest files to the older of their oldest.
@@ -34,12 +55,18 @@ spec fn is_joined(whole: Span?, first: Span?, second: Span?) -> Bool {
     and both.oldest == max(one.oldest, other.oldest)
 }
 
+pub fn History.new() -> History { History {} }
+
 fn History.add(edit self, age: Duration) {
   require age >= 0s
 
   @count += 1
-  @span = Span { newest: age, oldest: age }.joined(@span)
+  span = Span { newest: age, oldest: age }
+  @span = span.joined(@span)
   if age / day < history_days { @by_day[age / day] += 1 }
+
+  edit cohort = if age / day < max_kept_days { @young } else { @aged }
+  cohort.absorb(Cohort { count: 1, span })
 }
 
 pub fn History.absorb(edit self, other: History) {
@@ -50,6 +77,27 @@ pub fn History.absorb(edit self, other: History) {
   @count += other.count
   if other.span is some(span) { @span = span.joined(@span) }
   for days, count in other.by_day { @by_day[days] += count }
+  @young.absorb(other.young)
+  @aged.absorb(other.aged)
+}
+
+// Returns the files that a cleanup would have kept, and those that it would have removed.
+pub fn History.split(self) -> (History, History) {
+  claim result.0.count + result.1.count == @count
+  claim every days in 0..history_days {
+    result.0.by_day[days] == (if days < 35 { @by_day[days] } else { 0 })
+      and result.1.by_day[days] == (if days < 35 { 0 } else { @by_day[days] })
+  }
+
+  var young_days = copy @by_day, aged_days = copy @by_day
+  for days in 0..history_days {
+    if days < max_kept_days { aged_days[days] = 0 } else { young_days[days] = 0 }
+  }
+
+  (
+    History { count: @young.count, span: @young.span, by_day: young_days, young: @young },
+    History { count: @aged.count, span: @aged.span, by_day: aged_days, aged: @aged },
+  )
 }
 
 pub type Ages {

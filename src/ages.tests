@@ -22,4 +22,15 @@ test "pooling two groups is like adding their files to one" (first: List<i16>, s
   expect pooled == ages_of(dates)
 }
 
+test "a history is split at exactly 35 days" {
+  (young, aged) = ([some(now), now - day * 35 + 1us], [some(now - day * 35), now - day * 400])
+  expect ages_of(young[..] + aged).past.split() == (ages_of(young).past, ages_of(aged).past)
+}
+
+test "splitting a history is like recording its young and old files apart" (hours: List<u16>) {
+  young = ages_of(hours.filter(age => age < 35 * 24).map(age => some(now - 1h * age)))
+  aged = ages_of(hours.filter(age => age >= 35 * 24).map(age => some(now - 1h * age)))
+  expect ages_of(hours.map(age => some(now - 1h * age))).past.split() == (young.past, aged.past)
+}
+
 test "any date is counted" (dates: List<Moment?>) { expect ages_of(dates).count() == dates.size }

@@ -1,13 +1,10 @@
 // Judges from the ages of a family's files how fast it breeds, and whether anything checks it.
-import ./ages { History, day, history_days }
+import ./ages { History, day, history_days, max_kept_days }
 
 // A pace is a number of new files in this many days. Whole weeks even out weekly rhythms.
 pub const pace_days = 28
 
 const min_abandoned_days = 14
-
-// Cleanup jobs seldom keep files for more than a month, so an older file suggests there is none.
-const max_kept_days = 35
 
 // Fewer files than this may bunch together by chance.
 const min_surge_size = 20
