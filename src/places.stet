@@ -1,6 +1,6 @@
 // Chooses the places, which are the folders that hold a large share of the account. A folder is
 // known by its key, which starts with that of each folder above it. The top folder's is empty.
-import ./shortlist { Key }
+import ./shortlist { Key, Shortlist }
 
 const min_place_size = 100
 
@@ -10,6 +10,30 @@ pub fn is_large_share(count: Int, total: Int) -> Bool { count * 20 > total }
 fn is_enough(count: Int, total: Int) -> Bool {
   count >= min_place_size and is_large_share(count, total)
 }
+
+// A file is offered once for each folder above it, and a trail has at most 25 of those. So with
+// this much room, a folder that's dropped has no more than 1 in 40 of the files.
+const max_candidates = 999
+
+// The folders that may turn out to be places.
+pub type Candidates { shortlist: Shortlist }
+
+pub fn Candidates.new() -> Candidates { Candidates { shortlist: Shortlist.new(max_candidates) } }
+
+// Takes in `count` files that lie directly in `folder`.
+pub fn Candidates.offer(edit self, folder: Key, count: Size) {
+  if count == 0 { return }
+  for at, byte in folder {
+    if byte == '/' { @shortlist.offer_many(folder[..=at], count) }
+  }
+}
+
+pub fn Candidates.keys(self) -> List<Key> {
+  @shortlist.keys().filter(key => @shortlist.votes[key] + @shortlist.rounds >= min_place_size)
+}
+
+// Whether a folder that was dropped could be a place among `total` files.
+pub fn Candidates.may_miss_place(self, total: Int) -> Bool { is_enough(@shortlist.rounds, total) }
 
 // Some files that lie in `folder`, or below it.
 pub data Load { folder: Key, count: Size }

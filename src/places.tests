@@ -29,3 +29,34 @@ test "files belong to the deepest place above them" {
   expect find(chosen, "app/editor/themes/") == 0 and find(chosen, "app/editor/") == 0
   expect find(chosen, "app/lamp/") == 1 and find(chosen, "apple/") is none
 }
+
+test "the candidates are the folders with at least 100 files below them" {
+  var candidates = Candidates.new()
+  for (folder, count) in [
+    ("", 500),
+    ("app/lamp/", 99),
+    ("app/", 1),
+    ("notes/", 99),
+    ("site/", 100),
+  ] {
+    candidates.offer(folder.bytes, count)
+  }
+
+  expect candidates.keys().sorted() == ["app/".bytes, "site/".bytes]
+  expect not candidates.may_miss_place(799)
+}
+
+test "a place's folder is kept however its files are mixed with those of the deepest trails" {
+  set_time_limit(120s)
+  (first, step) = each((0, 1), (0, 19), (1899, 1))
+  var candidates = Candidates.new(), left = 101
+  for number in 0..2000 {
+    is_noted = number >= first and (number - first) % step == 0 and left > 0
+    if is_noted { left -= 1 }
+    folder = if is_noted { "notes/" } else { "{number}/{"a/".repeat(24)}" }
+    candidates.offer(folder.bytes, 1)
+  }
+
+  expect left == 0 and candidates.keys().has("notes/".bytes)
+  expect not candidates.may_miss_place(2000)
+}

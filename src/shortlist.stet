@@ -43,6 +43,24 @@ pub fn Shortlist.offer(edit self, key: Key) {
   }
 }
 
+// Does the same as that many offers, but at once.
+pub fn Shortlist.offer_many(edit self, key: Key, times: Size) {
+  claim @capacity == old @capacity
+  claim @offered == old @offered + List.filled(times, key)
+
+  for done in 0..times {
+    invariant @capacity == old @capacity and @offered == old @offered + List.filled(done, key)
+
+    if edit @votes.get(key) is some(votes) {
+      votes += times - done
+      @offered = proof_only(@offered + List.filled(times - done, key))
+      return
+    }
+
+    @offer(key)
+  }
+}
+
 // Takes a vote from every key, and drops those that have none left.
 fn after_round(take votes: Map<Key, Int>) -> Map<Key, Int> {
   for _, edit count in votes { count -= 1 }

@@ -24,3 +24,16 @@ test "a family is found whether it comes before a flood of other names or after 
 
   expect shortlist.keys().has("family".bytes)
 }
+
+test "offering a key many times at once is like offering it that often" (
+  stream: List<(Small, Small)>,
+  capacity: Small,
+) {
+  var at_once = Shortlist.new(capacity), one_by_one = Shortlist.new(capacity)
+  for (byte, times) in stream {
+    at_once.offer_many([byte], times)
+    for _ in 0..times { one_by_one.offer([byte]) }
+  }
+
+  expect at_once.votes == one_by_one.votes and at_once.rounds == one_by_one.rounds
+}
