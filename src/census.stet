@@ -1,5 +1,6 @@
 // Counts files exactly, under the families on a shortlist or else as leftovers.
 import ./ages { History }
+import ./leftovers { Leftovers, Pile }
 import ./past { Past, is_large }
 import ./shapes { Shape, Template }
 import ./shortlist { Key, Shortlist }
@@ -31,10 +32,10 @@ pub type Census {
   pub readonly counted: ProofOnly<List<Key>> = proof_only([]),  // each file's key
   unseen_keys: Set<Key>,
   families: Map<Key, Family> = Map(),
-  leftover: Tally = Tally.new(),
+  leftovers: Leftovers,
   pub readonly unexpected: Shortlist,  // of the leftovers' keys
 }
-  claim @families.values().sum(family => family.tally.count()) + @leftover.count() == @seen
+  claim @families.values().sum(family => family.tally.count()) + @leftovers.count() == @seen
   claim @counted.size == @seen
   claim every key in @unseen_keys { not @families.has(key) and members(@counted, key) == 0 }
   claim every key, family in @families {
@@ -47,16 +48,24 @@ pub type Census {
       == if @unseen_keys.has(key) or @families.has(key) { 0 } else { members(@counted, key) }
   }
 
-// It also watches up to `spare` families at a time that aren't shortlisted.
-pub fn Census.new(shortlisted: [Key], spare: Size) -> Census {
+// It also watches up to `spare` families at a time that aren't shortlisted. The places are chosen
+// from among `folders`.
+pub fn Census.new(shortlisted: [Key], spare: Size, folders: [Key] = []) -> Census {
   claim result.seen == 0 and result.key_count() <= shortlisted.size
+  claim result.pile_count() == folders.size + 1
   claim result.unexpected.capacity == spare
   claim every key in shortlisted { result.is_shortlisted(key) }
 
-  Census { unseen_keys: Set.of(shortlisted), unexpected: Shortlist.new(spare) }
+  Census {
+    unseen_keys: Set.of(shortlisted),
+    leftovers: Leftovers.new(folders),
+    unexpected: Shortlist.new(spare),
+  }
 }
 
 pub spec fn Census.key_count(self) -> Int { @unseen_keys.size + @families.size }
+
+pub spec fn Census.pile_count(self) -> Int { @leftovers.piles.size }
 
 pub spec fn Census.is_shortlisted(self, key: Key) -> Bool {
   @unseen_keys.has(key) or @families.has(key)
@@ -66,10 +75,19 @@ pub fn Census.count_of(self, key: Key) -> Int {
   if @families.get(key) is some(family) { family.tally.count() } else { 0 }
 }
 
-pub fn Census.add(edit self, file: Shape, date: Moment?, now: Moment) {
+// Returns the `pile` for this folder's files, so that it isn't looked up for each one.
+pub fn Census.enter(edit self, folder: Shape) -> Size {
+  claim @pile_count() == old @pile_count() and @has_same_past(old self)
+
+  @leftovers.enter(folder)
+}
+
+// The top folder's files go on pile 0.
+pub fn Census.add(edit self, file: Shape, date: Moment?, now: Moment, pile: Size = 0) {
   claim @seen == old @seen + 1
   claim @counted == old @counted + [file.key]
   claim @key_count() == old @key_count() and @unexpected.capacity == old @unexpected.capacity
+  claim @pile_count() == old @pile_count()
 
   // A shortlisted family gets every file of its own, and no other.
   claim every key: Key { @is_shortlisted(key) == (old self).is_shortlisted(key) }
@@ -93,7 +111,7 @@ pub fn Census.add(edit self, file: Shape, date: Moment?, now: Moment) {
     prove histories(@families.values())
       == histories((old @families).values()) + histories([@families[file.key]])
   } else {
-    @leftover.add(file.path, date, now)
+    @leftovers.add(pile, file.path, date, now)
     @unexpected.offer(file.key)
   }
 }
@@ -150,10 +168,12 @@ pub spec fn histories(families: [Family]) -> [History] {
 
 pub spec fn Census.has_same_past(self, other: Census) -> Bool {
   histories(@families.values()) == histories(other.families.values())
-    and @leftover.ages.past == other.leftover.ages.past
+    and @leftovers.total().ages.past == other.leftovers.total().ages.past
 }
 
-pub fn Census.past(self, rarity: Int) -> Past { Past.of(@histories(), @leftover.ages.past, rarity) }
+pub fn Census.past(self, rarity: Int) -> Past {
+  Past.of(@histories(), @leftovers.total().ages.past, rarity)
+}
 
 fn Census.histories(self) -> List<History> {
   claim result == histories(@families.values())
@@ -165,10 +185,12 @@ pub type Counts {
   pub readonly seen: Size,
   pub readonly families: List<Family>,
   pub readonly leftover: Tally,
+  pub readonly piles: List<Pile>,  // the leftover, by where it lies
   pub readonly past: Past,
   pub readonly counted: ProofOnly<List<Key>>,
 }
   claim @families.sum(family => family.tally.count()) + @leftover.count() == @seen
+  claim @piles.sum(pile => pile.tally.count()) == @leftover.count()
   claim @counted.size == @seen
 
   // No family is undercounted, or overcounted.
@@ -199,11 +221,11 @@ pub fn Census.finish(self, rarity: Int) -> Counts {
   claim judged_alone(result.families, result.past) == judged_alone(@families.values(), result.past)
 
   dated = @past(rarity)
-  var families = List<Family>(), leftover = copy @leftover
+  var families = List<Family>(), leftovers = copy @leftovers
   candidates = @families.values()
   for at, family in candidates {
-    invariant families.sum(kept => kept.tally.count()) + leftover.count()
-      == candidates[..at].sum(done => done.tally.count()) + @leftover.count()
+    invariant families.sum(kept => kept.tally.count()) + leftovers.count()
+      == candidates[..at].sum(done => done.tally.count()) + @leftovers.count()
     invariant judged_alone(families, dated) == judged_alone(candidates[..at], dated)
     invariant every kept in families {
       kept.tally.count() == members(@counted, kept.template.key())
@@ -219,9 +241,16 @@ pub fn Census.finish(self, rarity: Int) -> Counts {
         or dated.is_judged_alone(family.tally.ages.past) {
       families.push(family)
     } else {
-      leftover.absorb(family.tally)
+      leftovers.absorb(family.template.folder_key(), family.tally)
     }
   }
 
-  Counts { seen: @seen, families, leftover, past: dated, counted: @counted }
+  Counts {
+    seen: @seen,
+    families,
+    leftover: leftovers.total(),
+    piles: leftovers.piles,
+    past: dated,
+    counted: @counted,
+  }
 }

@@ -17,6 +17,7 @@ const max_candidates = 999
 
 // The folders that may turn out to be places.
 pub type Candidates { shortlist: Shortlist }
+  claim @shortlist.capacity == max_candidates
 
 pub fn Candidates.new() -> Candidates { Candidates { shortlist: Shortlist.new(max_candidates) } }
 
@@ -24,11 +25,13 @@ pub fn Candidates.new() -> Candidates { Candidates { shortlist: Shortlist.new(ma
 pub fn Candidates.offer(edit self, folder: Key, count: Size) {
   if count == 0 { return }
   for at, byte in folder {
-    if byte == '/' { @shortlist.offer_many(folder[..=at], count) }
+    if byte == '/' { @shortlist.offer_many(copy folder[..=at], count) }
   }
 }
 
 pub fn Candidates.keys(self) -> List<Key> {
+  claim result.size < 1000
+
   @shortlist.keys().filter(key => @shortlist.votes[key] + @shortlist.rounds >= min_place_size)
 }
 

@@ -45,6 +45,12 @@ fn Shape.append(edit self, name: [u8], is_folder: Bool) {
   }
 }
 
+// The key of the folder that a file or a folder lies in.
+pub fn folder_key_of(key: [u8]) -> [u8] {
+  slash = key.first_items(max(key.size - 1, 0)).find_last('/') else return key[..0]
+  key[..=slash]
+}
+
 fn Shape.text_of(self, part: Part) -> [u8] { @path[part.start..part.end] }
 
 // What a family's members have in one part: a stem that they all start with, and then text of
@@ -75,6 +81,8 @@ fn Slot.widen(edit self, first: [u8], text: [u8]) {
 pub type Template { first: Shape, slots: List<Slot> }
 
 pub spec fn Template.key(self) -> [u8] { @first.key }
+
+pub fn Template.folder_key(self) -> [u8] { folder_key_of(@first.key) }
 
 pub fn Template.of(take first: Shape) -> Template {
   claim result.key() == old first.key

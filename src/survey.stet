@@ -1,8 +1,10 @@
-// Surveys a tree in two walks. The first reads only names, to learn which families are large. The
-// second counts, so the totals agree with each other even if files come and go meanwhile. Rarely,
-// both have to be made again: if the account changed, or files from the future crowded the list.
+// Surveys a tree in two walks. The first reads only names, to learn which families and folders are
+// large. The second counts, so the totals agree with each other even if files come and go
+// meanwhile. Rarely, both have to be made again: if the account changed, or files from the future
+// crowded a list.
 import ./census { Census, Counts, has_family, is_large_among, is_main_among, is_same_mix }
 import ./past { is_large }
+import ./places { Candidates }
 import ./shapes { Shape }
 import ./shortlist { Key, Shortlist }
 import ./walk { Detail, Omissions }
@@ -69,9 +71,11 @@ pub fn run(top: Path, rarity: Size = usual_rarity) -> Survey {
     every walk.walk returned omissions { omissions.unreadable.count == 0 }
   }
 
-  // However many files there are, it makes room for a fixed number of families.
-  claim before Shortlist.new(capacity) { capacity < rarity }
-  claim before Census.new(shortlisted, _) { shortlisted.size < 2 * rarity }
+  // However many files there are, it makes room for a fixed number of families and folders.
+  claim before Shortlist.new(capacity) { capacity < rarity or capacity == 999 }
+  claim before Census.new(shortlisted, _, folders) {
+    shortlisted.size < 2 * rarity and folders.size < 1000
+  }
 
   found = attempt(top, rarity)
   if found.mismatch is none { return found }
@@ -88,43 +92,52 @@ fn attempt(top: Path, rarity: Size) -> Survey {
     every walk.walk returned omissions { omissions.unreadable.count == 0 }
   }
 
-  (likely, unlisted) = likely_families(top, :names, rarity)
-  var found = count(top, likely.keys(), rarity, likely, unlisted)
+  (likely, folders, unlisted) = shortlists(top, :names, rarity)
+  var found = count(top, likely.keys(), folders.keys(), rarity, likely, unlisted)
   found.allow_for(unlisted)
-  if not is_large(likely.rounds, found.counts.past.count, rarity) { return found }
+  dated_count = found.counts.past.count
+  if not is_large(likely.rounds, dated_count, rarity) and not folders.may_miss_place(dated_count) {
+    return found
+  }
 
   // Names don't show which files are dated in the future. There were enough of those to crowd out
-  // a family that's large among the rest, and missing it would change the growth.
-  (dated, unlisted_again) = likely_families(top, :dates, rarity)
-  var recounted = count(top, likely.keys() + dated.keys(), rarity, likely, unlisted)
+  // a family or a place that's large among the rest, and missing it would change the growth.
+  (dated, dated_folders, unlisted_again) = shortlists(top, :dates, rarity)
+  var recounted =
+    count(top, likely.keys() + dated.keys(), dated_folders.keys(), rarity, likely, unlisted)
   recounted.allow_for(found.omissions)
   recounted.allow_for(unlisted_again)
   recounted
 }
 
 // If it reads dates, it leaves out the files that aren't dated in the past.
-fn likely_families(top: Path, detail: Detail, rarity: Size) -> (Shortlist, Omissions) {
+fn shortlists(top: Path, detail: Detail, rarity: Size) -> (Shortlist, Candidates, Omissions) {
   require rarity >= 1
   claim if succeeds { result.0.capacity == rarity - 1 }
 
-  var shortlist = Shortlist.new(rarity - 1)
+  var shortlist = Shortlist.new(rarity - 1), folders = Candidates.new()
   omissions = walk.walk(top, detail, (trail, files) => {
     now = Clock.now()
     folder = Shape.of_folder(trail)
+    var offered: Size = 0
     for file in files {
       if detail is :names or (file.date is some(date) and date <= now) {
         shortlist.offer(folder.child(file.name, file.is_folder).key)
+        offered += 1
       }
     }
+
+    folders.offer(folder.key, offered)
   })
 
-  (shortlist, omissions)
+  (shortlist, folders, omissions)
 }
 
 // The count is compared with `likely` and `unlisted`, which the first walk found and left out.
 fn count(
   top: Path,
   shortlisted: [Key],
+  folders: [Key],
   rarity: Size,
   likely: Shortlist,
   unlisted: Omissions,
@@ -154,7 +167,7 @@ fn count(
     }
   }
 
-  var census = Census.new(shortlisted, spare: likely.capacity), hard_linked = 0
+  var census = Census.new(shortlisted, likely.capacity, folders), hard_linked = 0
   omissions = walk.walk(top, :dates, (trail, files) => {
     invariant every key in shortlisted { census.is_shortlisted(key) }
     invariant census.unexpected.capacity == likely.capacity
@@ -162,11 +175,12 @@ fn count(
     // The clock is read after the dates, so a file made during the survey isn't in the future.
     now = Clock.now()
     folder = Shape.of_folder(trail)
+    pile = census.enter(folder)
     for file in files {
       invariant every key in shortlisted { census.is_shortlisted(key) }
       invariant census.unexpected.capacity == likely.capacity
 
-      census.add(folder.child(file.name, file.is_folder), file.date, now)
+      census.add(folder.child(file.name, file.is_folder), file.date, now, pile)
       if file.is_hard_linked { hard_linked += 1 }
     }
   })

@@ -47,6 +47,22 @@ test "a family may be spread over folders, which are a family too" {
   expect counts.seen == 41 and counts.leftover.sample_paths() == ["cache/".bytes]
 }
 
+test "lone files are counted under the deepest large folder above them" {
+  for number in 0..100 {
+    Fs.files["top/up/{2024 + number % 2}/lone{"_".repeat(number)}"] = []
+  }
+
+  for name in ["up/2024/few/note", "up/readme", "other/readme"] { Fs.files["top/{name}"] = [] }
+  for number in 0..9 { Fs.files["top/up/2025/job{number}"] = [] }
+  counts = run("top").counts
+  piles = Map.of(
+    counts.piles,
+    pile => ((pile.template?.bytes() else []).utf8_lossy(), pile.tally.count()),
+  )
+  expect piles == Map.of_pairs([("", 3), ("up/", 3), ("up/<n>/", 111)])
+  expect counts.leftover.count() == 117
+}
+
 test "the samples are the same whatever the order of the listing" {
   for number in 0..30 { Fs.files["up/job{number}"] = [] }
   for number in reverse 0..30 { Fs.files["down/job{number}"] = [] }
