@@ -1,12 +1,15 @@
 // Counts files exactly, under the families on a shortlist or else as leftovers.
-import ./ages { History }
 import ./leftovers { Leftovers, Pile }
-import ./past { Past, is_large }
+import ./past { Group, Past, is_large }
 import ./shapes { Shape, Template }
 import ./shortlist { Key, Shortlist }
 import ./tally { Tally }
 
 pub data Family { template: Template, tally: Tally }
+
+fn Family.group(self) -> Group {
+  Group { folder: @template.folder_key(), history: @tally.ages.past }
+}
 
 // How many of the files with these keys are in the family of `key`.
 pub spec fn members(files: [Key], key: Key) -> Int { files.count(each => each == key) }
@@ -108,8 +111,8 @@ pub fn Census.add(edit self, file: Shape, date: Moment?, now: Moment, pile: Size
     tally.add(file.path, date, now)
     @families[file.key] = Family { template: Template.of(file), tally }
     prove @families.values() == (old @families).values() + [@families[file.key]]
-    prove histories(@families.values())
-      == histories((old @families).values()) + histories([@families[file.key]])
+    prove groups(@families.values())
+      == groups((old @families).values()) + groups([@families[file.key]])
   } else {
     @leftovers.add(pile, file.path, date, now)
     @unexpected.offer(file.key)
@@ -161,24 +164,22 @@ pub fn Census.disagrees_with(self, earlier: Shortlist, rarity: Size) -> Bool {
   false
 }
 
-// The ages of those families that have a file dated in the past.
-pub spec fn histories(families: [Family]) -> [History] {
-  families.map(family => family.tally.ages.past).filter(history => history.count > 0)
+// The folders and ages of those families that have a file dated in the past.
+pub spec fn groups(families: [Family]) -> [Group] {
+  families.map(family => family.group()).filter(group => group.history.count > 0)
 }
 
 pub spec fn Census.has_same_past(self, other: Census) -> Bool {
-  histories(@families.values()) == histories(other.families.values())
-    and @leftovers.total().ages.past == other.leftovers.total().ages.past
+  groups(@families.values()) == groups(other.families.values())
+    and @leftovers.groups() == other.leftovers.groups()
 }
 
-pub fn Census.past(self, rarity: Int) -> Past {
-  Past.of(@histories(), @leftovers.total().ages.past, rarity)
-}
+pub fn Census.past(self, rarity: Int) -> Past { Past.of(@groups(), @leftovers.groups(), rarity) }
 
-fn Census.histories(self) -> List<History> {
-  claim result == histories(@families.values())
+fn Census.groups(self) -> List<Group> {
+  claim result == groups(@families.values())
 
-  @families.values().map(family => family.tally.ages.past).filter(history => history.count > 0)
+  @families.values().map(family => family.group()).filter(group => group.history.count > 0)
 }
 
 pub type Counts {
@@ -202,8 +203,8 @@ pub spec fn has_family(families: [Family], key: Key) -> Bool {
   any family in families { family.template.key() == key }
 }
 
-pub spec fn judged_alone(families: [Family], dated: Past) -> [History] {
-  histories(families).filter(history => dated.is_judged_alone(history))
+pub spec fn judged_alone(families: [Family], dated: Past) -> [Group] {
+  groups(families).filter(group => dated.is_judged_alone(group.history))
 }
 
 // Keeps the families that have more than one in `rarity` of the files, or of those that are dated

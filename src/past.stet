@@ -2,6 +2,8 @@
 // that are dated in the past alone, and this module never learns of any others.
 import ./ages { History }
 import ./growth { Growth }
+import ./places { Load }
+import ./shortlist { Key }
 
 // Fewer files than this aren't a family, however small the account is.
 const min_family_size = 10
@@ -13,54 +15,98 @@ pub fn is_large(count: Int, total: Int, rarity: Int) -> Bool {
   count >= min_family_size and count * rarity > total
 }
 
+// The ages of some files that lie in `folder`, or below it.
+pub data Group { folder: Key, history: History }
+
 pub type Past {
   pub readonly count: Int,
   pub readonly rarity: Int,
-  pub readonly pool: History,      // all the files but those of the families that are judged alone
+  pub readonly places: List<Key>,  // the deepest first
+  pub readonly lone: List<History>,  // for each place, the files that are judged as one family
+  pub readonly pool: History,  // the files that aren't judged with a family or a place
   pub readonly busiest_day: Size,  // the most files of one recent age, in the whole account
-  flood_sizes: List<Size>,         // of the families that are judged alone, and may be a new flood
+  flood_sizes: List<Size>,  // of the families that are judged alone, and may be a new flood
 }
+  claim @lone.size == @places.size
 
-pub fn Past.of(families: [History], leftover: History, rarity: Int) -> Past {
-  claim result.count == families.sum(family => family.count) + leftover.count
+// `piles` has the other files, with a group for each folder that may be a place.
+pub fn Past.of(families: [Group], piles: [Group], rarity: Int) -> Past {
+  claim result.count == files_in(families) + files_in(piles)
   claim result.rarity == rarity
 
-  // Each file is judged once: with its family, or else in the pool.
+  // Each file is judged once: with its family, with its place, or else in the pool.
   claim result.pool.count
-      + families.filter(family => result.is_judged_alone(family)).sum(family => family.count)
+      + result.lone.sum(history => history.count)
+      + files_in(families.filter(family => result.is_judged_alone(family.history)))
     == result.count
 
-  count = families.sum(family => family.count) + leftover.count
-  var pool = copy leftover
-  for at, family in families {
-    invariant pool.count
-        + families[..at].filter(done => is_large(done.count, count, rarity)).sum(done => done.count)
-      == families[..at].sum(done => done.count) + leftover.count
+  count = families.sum(family => family.history.count) + piles.sum(pile => pile.history.count)
+  chosen = choose_places(families, piles, count, rarity)
+  loose = families.filter(family => not is_large(family.history.count, count, rarity)) + piles
+  var lone = List.filled(chosen.size, History.new()), pool = History.new()
+  for group in loose {
+    edit history = if places.find(chosen, group.folder) is some(at) { lone[at] } else { pool }
+    history.absorb(group.history)
+  }
 
-    if not is_large(family.count, count, rarity) { pool.absorb(family) }
+  for edit history in lone {
+    (judged, pooled) = divide(history, count, rarity)
+    pool.absorb(pooled)
+    history = judged
   }
 
   flood_sizes = families
-    .filter(family => is_large(family.count, count, rarity) and growth.may_be_new_flood(family))
-    .map(family => family.count)
-  Past { count, rarity, pool, busiest_day: busiest_day_of(families, leftover), flood_sizes }
+    .filter(
+      family => is_large(family.history.count, count, rarity)
+        and growth.may_be_new_flood(family.history)
+    )
+    .map(family => family.history.count)
+  busiest_day = busiest_day_of(families + piles)
+  Past { count, rarity, places: chosen, lone, pool, busiest_day, flood_sizes }
 }
 
-spec fn files_aged(families: [History], leftover: History, days: Int) -> Int {
-  families.sum(family => family.by_day.get(days) else 0) + (leftover.by_day.get(days) else 0)
+spec fn files_in(groups: [Group]) -> Int { groups.sum(group => group.history.count) }
+
+// A family with a large share of the account is left aside, since it says where it is by itself.
+fn choose_places(families: [Group], piles: [Group], total: Int, rarity: Int) -> List<Key> {
+  var loads = piles.map(pile => Load { folder: pile.folder, count: pile.history.count })
+  for family in families {
+    count = family.history.count
+    is_left_aside = is_large(count, total, rarity) and places.is_large_share(count, total)
+    if not is_left_aside { loads.push(Load { folder: family.folder, count }) }
+  }
+
+  places.choose(piles.map(pile => pile.folder), loads, total)
 }
 
-fn busiest_day_of(families: [History], leftover: History) -> Size {
-  claim every days in 0..14 { files_aged(families, leftover, days) <= result }
-  claim any days in 0..14 { files_aged(families, leftover, days) == result }
+// Divides a place's lone files into those that are judged as a family and those that are pooled.
+fn divide(lone: History, total: Int, rarity: Int) -> (History, History) {
+  // No file is lost, whatever its age.
+  claim result.0.count + result.1.count == lone.count
+  claim every days in 0..128 {
+    result.0.by_day[days] + result.1.by_day[days] == lone.by_day[days]
+  }
 
-  var account = copy leftover
-  for at, family in families {
-    invariant every days in 0..14 {
-      account.by_day[days] == files_aged(families[..at], leftover, days)
-    }
+  if not is_large(lone.count, total, rarity) { return (History.new(), lone) }
 
-    account.absorb(family)
+  // One old index.html doesn't show that a cache is never cleaned.
+  (young, aged) = lone.split()
+  if aged.count * 100 < lone.count { (young, aged) } else { (lone, History.new()) }
+}
+
+spec fn files_aged(groups: [Group], days: Int) -> Int {
+  groups.sum(group => group.history.by_day.get(days) else 0)
+}
+
+fn busiest_day_of(groups: [Group]) -> Size {
+  claim every days in 0..14 { files_aged(groups, days) <= result }
+  claim any days in 0..14 { files_aged(groups, days) == result }
+
+  var account = History.new()
+  for at, group in groups {
+    invariant every days in 0..14 { account.by_day[days] == files_aged(groups[..at], days) }
+
+    account.absorb(group.history)
   }
 
   account.by_day[..recent_days].max() else panic("there are recent days")
@@ -73,15 +119,24 @@ pub fn Past.is_judged_alone(self, family: History) -> Bool {
 pub fn Past.judge(self, family: History) -> Growth {
   claim if not @is_judged_alone(family) { result.pace == 0 }
 
-  if @is_judged_alone(family) { return growth.judge(family, @count, @companions(family)) }
+  if @is_judged_alone(family) {
+    return growth.judge(family, @count, companions(family, @flood_sizes))
+  }
+
   Growth { finding: if family.count == 0 { :no_dates } else { :few_dates } }
+}
+
+// Judges one of `lone`. The verdict is unknown if the place has too few lone files.
+pub fn Past.judge_lone(self, files: History) -> Growth {
+  floods = @lone.filter(history => growth.may_be_new_flood(history)).map(history => history.count)
+  growth.judge(files, @count, companions(files, @flood_sizes + floods))
 }
 
 // A job that makes several files starts several families. A much larger family is taken for another
 // job's, so that a flood doesn't carry every small steady family along with it.
-fn Past.companions(self, family: History) -> Int {
+fn companions(family: History, flood_sizes: [Size]) -> Int {
   if not growth.may_be_new_flood(family) { return 0 }
-  @flood_sizes.filter(size => size <= 2 * family.count).sum() - family.count
+  flood_sizes.filter(size => size <= 2 * family.count).sum() - family.count
 }
 
 // The pool may hide a factory whose names weren't recognized, so it's judged too.

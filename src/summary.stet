@@ -32,15 +32,14 @@ pub fn summarize(counts: Counts, top: Int) -> Summary {
   }
 
   // The growth comes from the files that are dated in the past, and from nothing else.
-  claim result.gain.worst
-    == worst_gain(counts.families, counts.past) + counts.past.judge_pool().pace
+  claim result.gain.worst == worst_gain(counts.families, counts.past) + lone_gain(counts.past).worst
   claim result.gain.expected
-    == expected_gain(counts.families, counts.past) + Gain.of(counts.past.judge_pool()).expected
+    == expected_gain(counts.families, counts.past) + lone_gain(counts.past).expected
   claim result.busiest_day == counts.past.busiest_day
 
   judged = judge_families(counts)
   var leftover = copy counts.leftover
-  var leftover_gain = Gain.of(counts.past.judge_pool())
+  var leftover_gain = lone_gain(counts.past)
   gain = Gain {
     expected: judged.sum(row => Gain.of(row.growth).expected) + leftover_gain.expected,
     worst: judged.sum(row => row.growth.pace) + leftover_gain.worst,
@@ -82,12 +81,25 @@ pub fn summarize(counts: Counts, top: Int) -> Summary {
   }
 }
 
+// The gain of the files that aren't judged with a family.
+fn lone_gain(dated: Past) -> Gain {
+  claim result.worst
+    == dated.lone.sum(files => dated.judge_lone(files).pace) + dated.judge_pool().pace
+  claim result.expected
+    == dated.lone.sum(files => Gain.of(dated.judge_lone(files)).expected)
+      + Gain.of(dated.judge_pool()).expected
+
+  var gain = Gain.of(dated.judge_pool())
+  for files in dated.lone { gain = gain.plus(Gain.of(dated.judge_lone(files))) }
+  gain
+}
+
 spec fn worst_gain(families: [Family], dated: Past) -> Int {
-  census.judged_alone(families, dated).sum(history => dated.judge(history).pace)
+  census.judged_alone(families, dated).sum(group => dated.judge(group.history).pace)
 }
 
 spec fn expected_gain(families: [Family], dated: Past) -> Int {
-  census.judged_alone(families, dated).sum(history => Gain.of(dated.judge(history)).expected)
+  census.judged_alone(families, dated).sum(group => Gain.of(dated.judge(group.history)).expected)
 }
 
 // The largest comes first.
@@ -120,10 +132,11 @@ fn judge_families(counts: Counts) -> List<Row> {
   rows
 }
 
-// Counting a file from the future leaves the account's growth and its busiest day exactly as they
-// were. Nothing calls this: it states that rule for the prover.
+// Counting a file from the future leaves the places, the account's growth and its busiest day
+// exactly as they were. Nothing calls this: it states that rule for the prover.
 pub fn future_file_is_ignored(
   counted: Census,
+  folder: Shape,
   file: Shape,
   date: Moment,
   now: Moment,
@@ -134,7 +147,11 @@ pub fn future_file_is_ignored(
   claim result
 
   var more = copy counted
-  more.add(file, date, now)
-  (before, after) = (summarize(counted.finish(rarity), top), summarize(more.finish(rarity), top))
-  after.gain == before.gain and after.busiest_day == before.busiest_day
+  pile = more.enter(folder)
+  more.add(file, date, now, pile)
+  (fewer_counts, more_counts) = (counted.finish(rarity), more.finish(rarity))
+  (before, after) = (summarize(fewer_counts, top), summarize(more_counts, top))
+  more_counts.past == fewer_counts.past
+    and after.gain == before.gain
+    and after.busiest_day == before.busiest_day
 }

@@ -1,0 +1,67 @@
+import ./ages { Ages, day }
+
+const now = Moment.from_seconds(1_800_000_000)
+
+// `size` files at each age from `newest` to `oldest` days.
+fn daily(folder: Str, size: Int, newest: Int, oldest: Int) -> Group {
+  var ages = Ages.new()
+  for days in newest..=oldest {
+    for _ in 0..size { ages.add(now - day * days - 1h, now) }
+  }
+
+  Group { folder: copy folder.bytes, history: ages.past }
+}
+
+fn ancient(folder: Str, size: Int) -> Group { daily(folder, size, 400, 400) }
+
+fn findings(dated: Past) -> List<(Text, growth.Finding)> {
+  List.filled_by(
+    dated.places.size,
+    at => (dated.places[at].utf8_lossy(), dated.judge_lone(dated.lone[at]).finding),
+  )
+}
+
+test "a cache that's cleaned weekly isn't judged with the old site beside it" {
+  dated = Past.of([], [ancient("", 2), ancient("site/", 600), daily("cache/", 50, 0, 6)], 5000)
+  expect findings(dated) == [("cache/", :turning_over), ("site/", :silent)]
+  expect dated.pool == ancient("", 2).history
+}
+
+test "a place's old files are pooled if they're under 1 in 100 of its lone files" {
+  (young, age, pooled) = each((100, 35, 1), (100, 400, 1), (99, 35, 0), (100, 34, 0))
+  var cache = daily("cache/", young, 0, 0)
+  cache.history.absorb(daily("cache/", 1, age, age).history)
+  dated = Past.of([], [cache], 5000)
+  expect dated.pool.count == pooled and dated.lone[0].count == young + 1 - pooled
+}
+
+test "a family is left aside if it has over 1 in 20 of the files" {
+  (others, is_place) = each((1899, false), (1900, true))
+  dated = Past.of([ancient("site/", 100)], [ancient("", others - 1), ancient("site/", 1)], 5000)
+  expect dated.places.has("site/".bytes) == is_place
+}
+
+test "a family that isn't judged is never left aside, and goes with the lone files" {
+  dated = Past.of([daily("notes/", 9, 0, 0)], [daily("notes/", 91, 0, 0)], 5000)
+  expect dated.places == ["notes/".bytes] and dated.lone[0].count == 100
+}
+
+test "a place's lone files are pooled if they're too few for a family" {
+  (lone, finding, pooled) = each((9, growth.Finding.no_dates, 9), (10, :silent, 0))
+  families = [ancient("", 1000), ancient("mail/", 50), ancient("mail/", 50)]
+  dated = Past.of(families, [ancient("mail/", lone)], 5000)
+  expect findings(dated) == [("mail/", finding)] and dated.pool.count == pooled
+}
+
+test "a young place counts young families and places toward half the account" {
+  (pages, jobs) = (daily("pages/", 15, 0, 19), daily("jobs/", 15, 0, 19))
+  expect findings(Past.of([], [ancient("", 599), pages, jobs], 5000))
+    == [("pages/", :taking_over), ("jobs/", :taking_over)]
+  expect findings(Past.of([], [ancient("", 600), pages, jobs], 5000))
+    == [("pages/", :turning_over), ("jobs/", :turning_over)]
+
+  // A family keeps the verdict that it has without places.
+  dated = Past.of([jobs], [ancient("", 599), pages], 5000)
+  expect findings(dated) == [("pages/", :taking_over)]
+  expect dated.judge(jobs.history).finding == :turning_over
+}
