@@ -1,8 +1,9 @@
 // Lays out the report.
+import ./breakdown { Breakdown, Entry }
 import ./forecast { Filling, Gain }
 import ./growth { Growth, pace_days }
 import ./shapes { Shape }
-import ./summary { Row, Summary }
+import ./summary { Summary }
 import ./survey { Survey }
 import ./tally { Tally }
 import ./walk { Gaps }
@@ -12,18 +13,49 @@ const max_century_days = 36_525
 
 pub fn text(found: Survey, top: Int, limit: Int?) -> Text {
   summed = summary.summarize(found.counts, top)
-  sections = [families(summed), caveats(found), outlook(summed, limit)]
+  sections = [families(summed), places(summed), caveats(found), outlook(summed, limit)]
   sections.filter(lines => not lines.is_empty()).map(lines => lines.join("\n") + "\n").join("\n")
 }
 
 fn families(summed: Summary) -> List<Text> {
   var lines = List<Text>()
   for row in summed.rows {
-    lines.append(block(summed.seen, escaped(row.template), row.tally, judgment(row)))
+    lines.append(block(summed.seen, escaped(row.template), row.tally, [judgment(row.growth)]))
   }
 
-  lines.append(block(summed.seen, "leftover", summed.leftover, leftover_judgment(summed)))
+  lines.append(rest_block(summed.seen, "leftover", summed.leftover, summed.leftover_gain))
   lines.push(heading(summed.seen, summed.seen, "files seen, counting folders and links"))
+  lines
+}
+
+fn places(summed: Summary) -> List<Text> {
+  Breakdown { entries, elsewhere, elsewhere_gain } = summed.breakdown
+  if entries.is_empty() { return [] }
+
+  var lines: List<Text> = ["Where the leftover is:", ""]
+  for entry in entries {
+    lines.append(block(summed.seen, escaped(entry.template), entry.tally, contents(entry)))
+  }
+
+  lines.append(rest_block(summed.seen, "elsewhere", elsewhere, elsewhere_gain))
+  _ = lines.pop()  // Sections already have a blank line between them.
+  lines
+}
+
+fn contents(entry: Entry) -> List<Text> {
+  var lines = List<Text>()
+  if entry.lone_count > 0 {
+    is_judged = entry.lone_growth.finding.verdict is not :unknown
+    verdict = if is_judged { ", {judgment(entry.lone_growth)}" } else { "" }
+    lines.push(counted(entry.lone_count, "lone file") + verdict)
+  }
+
+  if entry.family_count > 0 {
+    files = counted(entry.tally.count() - entry.lone_count, "file")
+    smaller = entry.family_count.with_noun("smaller family", "smaller families")
+    lines.push("{files} in {smaller}{gaining(entry.family_gain)}")
+  }
+
   lines
 }
 
@@ -32,11 +64,11 @@ fn heading(seen: Int, count: Int, title: Str) -> Text {
   "{count.with_commas().pad_start(width)} {wording.share(count, seen).pad_start(6)}  {title}"
 }
 
-fn block(seen: Int, title: Str, tally: Tally, judged: Str) -> List<Text> {
+fn block(seen: Int, title: Str, tally: Tally, judgments: [Text]) -> List<Text> {
   var lines: List<Text> = [heading(seen, tally.count(), title)]
   if tally.count() > 0 {
     indent = " ".repeat(heading(seen, 0, "").size)
-    lines.push(indent + judged)
+    for line in judgments { lines.push(indent + line) }
     lines.push(indent + dates(tally))
     for path in tally.sample_paths() { lines.push("{indent}e.g. {escaped(path)}") }
   }
@@ -44,15 +76,18 @@ fn block(seen: Int, title: Str, tally: Tally, judged: Str) -> List<Text> {
   lines + [""]
 }
 
-fn judgment(row: Row) -> Text {
-  Growth { finding, pace } = row.growth
+fn rest_block(seen: Int, title: Str, tally: Tally, gain: Gain) -> List<Text> {
+  block(seen, title, tally, ["smaller families and lone files{gaining(gain)}"])
+}
+
+fn judgment(judged: Growth) -> Text {
+  Growth { finding, pace } = judged
   gain = if finding.verdict is :growing { ", by {wording.pace(pace)}" } else { "" }
   "{finding.verdict.text}{gain}: {finding.text}"
 }
 
-fn leftover_judgment(summed: Summary) -> Text {
-  pace = summed.leftover_gain.expected
-  "smaller families and lone files{if pace > 0 { ", gaining {wording.pace(pace)}" } else { "" }}"
+fn gaining(gain: Gain) -> Text {
+  if gain.expected > 0 { ", gaining {wording.pace(gain.expected)}" } else { "" }
 }
 
 fn dates(tally: Tally) -> Text {

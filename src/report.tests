@@ -149,3 +149,67 @@ test "a top folder that can't be listed is named" {
   expect text(survey.run("top"), 10, none)
     .contains("Couldn't read: 1 folder\n  ./: access is denied\nThe survey is incomplete")
 }
+
+fn make_file(path: Str, days: Int) {
+  Fs.files["top/{path}"] = []
+  set_age(path, days)
+}
+
+fn set_age(path: Str, days: Int) {
+  time = system.FileTime.of(Clock.now() - day * days - 1h)
+  top: Path = "top"
+  file_details.set_times(top.inside(path) else panic("it's inside"), time, time)
+}
+
+// No two numbers give names of one family.
+fn worded(number: Int) -> Text {
+  words = ["red", "lamp", "kitchen", "table", "garden", "window", "blue", "chair", "river", "stone"]
+  "{number.zero_pad(3)}".bytes.map(digit => words[digit - '0']).join("-")
+}
+
+// The lines between the files seen and the forecast, without the samples.
+fn section(top: Int) -> List<Text> {
+  (_, rest) = text(survey.run("top"), top, none).cut_text("counting folders and links\n\n")
+  (lines, _) = (rest else panic("it gives the files seen")).cut_text("The account ")
+  lines.lines().filter(line => not line.contains("e.g.")).map(line => "{line}")
+}
+
+test "a place's entry has its lone files and its smaller families, and the rest is elsewhere" {
+  for number in 0..150 { make_file("page{number}.html", 400) }
+  for number in 0..120 { make_file("cache/{worded(number)}", number / 2) }
+  for number in 0..10 { make_file("cache/job{number}.out", 20 * number) }
+  make_file("cache/skewed", -9)
+  set_age("cache", 400)
+  expect section(top: 1) == [
+    "Where the leftover is:",
+    "",
+    "131  46.5%  cache/",
+    "            121 lone files, growing unchecked, by 2 files a day: old files stay while new ones arrive",
+    "            10 files in 1 smaller family, gaining 2 files in four weeks",
+    "            newest 60 minutes old, oldest 180 days, 1 dated in the future",
+    "",
+    "  1   0.4%  elsewhere",
+    "            smaller families and lone files",
+    "            newest 400 days old, oldest 400 days",
+    "",
+  ]
+}
+
+test "an entry leaves out the lone files if it has none, and their verdict if they're few" {
+  lone = each(0, 1)
+  for number in 0..100 { make_file("page{number}.html", 400) }
+  for number in 0..100 { make_file("mail/{worded(number / 10)}.{number}", 400) }
+  for number in 0..lone { make_file("mail/{worded(number)}", 400) }
+  lines = section(top: 1).map(line => line.trim_start())
+  expect lines[3..4 + lone]
+    == List.filled(lone, "1 lone file") + ["100 files in 10 smaller families"]
+  expect lines[4 + lone].starts_with("newest")
+
+  // With one more family listed, it has under 100 files.
+  expect section(top: 2) == []
+}
+
+test "a place's path can't forge a line" {
+  for number in 0..100 { make_file("notes\n\\/{worded(number)}", 400) }
+  expect section(top: 10)[2] == `100  99.0%  notes\x0a\\/`
+}

@@ -1,24 +1,29 @@
 // Chooses the families to report, and adds up their growth.
+import ./breakdown { Breakdown }
 import ./census { Census, Counts, Family }
 import ./forecast { Gain }
 import ./growth { Growth }
 import ./past { Past }
 import ./shapes { Shape }
+import ./shortlist { Key }
 import ./tally { Tally }
 
-pub data Row { template: List<u8>, tally: Tally, growth: Growth }
+pub data Row { template: List<u8>, folder: Key, tally: Tally, growth: Growth }
 
 pub type Summary {
   pub readonly seen: Size,
   pub readonly rows: List<Row>,
   pub readonly leftover: Tally,  // everything that isn't in a row
   pub readonly leftover_gain: Gain,
-  pub readonly gain: Gain,         // of the whole account
-  pub readonly busiest_day: Size,  // its files from the busiest recent day
+  pub readonly breakdown: Breakdown,  // of the leftover
+  pub readonly gain: Gain,            // of the whole account
+  pub readonly busiest_day: Size,     // its files from the busiest recent day
 }
   claim @rows.sum(row => row.tally.count()) + @leftover.count() == @seen
   claim @rows.sum(row => Gain.of(row.growth).expected) + @leftover_gain.expected == @gain.expected
   claim @rows.sum(row => row.growth.pace) + @leftover_gain.worst == @gain.worst
+  claim @breakdown.count() == @leftover.count()
+  claim @breakdown.expected_gain() == @leftover_gain.expected
 
 // Lists the `top` largest families, and any other that has a tenth of the account's growth.
 pub fn summarize(counts: Counts, top: Int) -> Summary {
@@ -45,7 +50,7 @@ pub fn summarize(counts: Counts, top: Int) -> Summary {
     worst: judged.sum(row => row.growth.pace) + leftover_gain.worst,
   }
 
-  var rows = List<Row>()
+  var rows = List<Row>(), unlisted = List<Row>()
   for rank, row in judged {
     invariant rows.sum(each => each.tally.count())
         + leftover.count()
@@ -68,6 +73,7 @@ pub fn summarize(counts: Counts, top: Int) -> Summary {
     } else {
       leftover.absorb(row.tally)
       leftover_gain = leftover_gain.plus(row_gain)
+      unlisted.push(row)
     }
   }
 
@@ -76,13 +82,14 @@ pub fn summarize(counts: Counts, top: Int) -> Summary {
     rows,
     leftover,
     leftover_gain,
+    breakdown: Breakdown.of(counts, unlisted),
     gain,
     busiest_day: counts.past.busiest_day,
   }
 }
 
 // The gain of the files that aren't judged with a family.
-fn lone_gain(dated: Past) -> Gain {
+pub fn lone_gain(dated: Past) -> Gain {
   claim result.worst
     == dated.lone.sum(files => dated.judge_lone(files).pace) + dated.judge_pool().pace
   claim result.expected
@@ -123,6 +130,7 @@ fn judge_families(counts: Counts) -> List<Row> {
 
     rows.push(Row {
       template: family.template.bytes(),
+      folder: family.template.folder_key(),
       tally: family.tally,
       growth: counts.past.judge(family.tally.ages.past),
     })

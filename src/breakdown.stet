@@ -1,0 +1,92 @@
+// Says where the leftover is.
+import ./census { Counts }
+import ./forecast { Gain }
+import ./growth { Growth }
+import ./places
+import ./summary { Row, lone_gain }
+import ./tally { Tally }
+
+const min_entry_size = 100
+
+// A place's part of the leftover: its lone files, and its families that aren't listed.
+pub data Entry {
+  template: List<u8>,
+  lone_growth: Growth,
+  tally: Tally = Tally.new(),
+  lone_count: Int = 0,
+  family_count: Int = 0,
+  family_gain: Gain = Gain {},
+}
+
+pub fn Entry.gain(self) -> Gain { Gain.of(@lone_growth).plus(@family_gain) }
+
+pub data Breakdown { entries: List<Entry>, elsewhere: Tally, elsewhere_gain: Gain }
+
+pub spec fn Breakdown.count(self) -> Int {
+  @entries.sum(entry => entry.tally.count()) + @elsewhere.count()
+}
+
+pub spec fn Breakdown.expected_gain(self) -> Int {
+  expected_gain_of(@entries) + @elsewhere_gain.expected
+}
+
+spec fn expected_gain_of(entries: [Entry]) -> Int {
+  entries.sum(entry => Gain.of(entry.lone_growth).expected + entry.family_gain.expected)
+}
+
+// `unlisted` has the families that are in the leftover.
+pub fn Breakdown.of(counts: Counts, unlisted: [Row]) -> Breakdown {
+  // Nothing is lost, or shown twice.
+  claim result.count() == counts.leftover.count() + unlisted.sum(row => row.tally.count())
+  claim result.expected_gain()
+    == lone_gain(counts.past).expected + unlisted.sum(row => Gain.of(row.growth).expected)
+
+  claim every entry in result.entries { entry.tally.count() >= 100 }
+
+  var all = all_entries(counts, unlisted)
+  rest = all.pop() else panic("the last entry has what's in no place")
+  var entries = List<Entry>(), elsewhere = copy rest.tally, elsewhere_gain = rest.gain()
+  for entry in all {
+    if entry.tally.count() >= min_entry_size {
+      entries.push(entry)
+    } else {
+      elsewhere.absorb(entry.tally)
+      elsewhere_gain = elsewhere_gain.plus(entry.gain())
+    }
+  }
+
+  entries.sort_by(entry => (-entry.tally.count(), entry.template[..]))
+  Breakdown { entries, elsewhere, elsewhere_gain }
+}
+
+// Returns an entry for each place, and then one for the files that are in none.
+fn all_entries(counts: Counts, unlisted: [Row]) -> List<Entry> {
+  dated = counts.past
+  var entries = List<Entry>()
+  for at, files in dated.lone {
+    template = template_of(counts, dated.places[at])
+    entries.push(Entry { template, lone_growth: dated.judge_lone(files) })
+  }
+
+  entries.push(Entry { template: [], lone_growth: dated.judge_pool() })
+
+  for pile in counts.piles {
+    edit entry = entries[places.find(dated.places, pile.folder) else dated.places.size]
+    entry.tally.absorb(pile.tally)
+    entry.lone_count += pile.tally.count()
+  }
+
+  for row in unlisted {
+    edit entry = entries[places.find(dated.places, row.folder) else dated.places.size]
+    entry.tally.absorb(row.tally)
+    entry.family_count += 1
+    entry.family_gain = entry.family_gain.plus(Gain.of(row.growth))
+  }
+
+  entries
+}
+
+fn template_of(counts: Counts, place: [u8]) -> List<u8> {
+  pile = counts.piles.first_where(each => each.folder == place) else panic("a place has a pile")
+  pile.template?.bytes() else panic("a folder is entered before the files below it are counted")
+}
