@@ -1,7 +1,7 @@
 #!/bin/sh
 # Surveys one giant folder, in which a family is mixed with as many names that have nothing in
-# common, and then a giant folder of folders. FILES and FOLDERS set the numbers. Memory must be about
-# the same as for a small folder.
+# common, then a giant folder of folders, and then one whose folders have nothing in common. FILES,
+# FOLDERS and PAGES set the numbers. Memory must be about the same as for a small folder.
 set -eu
 
 fill() {
@@ -25,6 +25,18 @@ PYTHON
 fill_with_folders() {
   mkdir "$1"
   seq -f "$1/$(printf 'upload-%.0s' $(seq 30))%.0f" "$2" | xargs mkdir
+}
+
+# Each page of a cache is a folder that's named by words, with one file in it.
+fill_with_pages() {
+  python3 - "$1" "$2" <<'PYTHON'
+import os, sys
+words = "red lamp kitchen table garden window blue chair river stone".split()
+for number in range(int(sys.argv[2])):
+    page = f"{sys.argv[1]}/cache/" + "-".join(words[int(digit)] for digit in f"{number:04}")
+    os.makedirs(page)
+    os.mknod(f"{page}/index.html")
+PYTHON
 }
 
 # Prints the most memory that the survey held, in kilobytes.
@@ -56,4 +68,16 @@ expect_text "$folders 100.0%  upload-upload-"
 expect_text "$folders 100.0%  files seen"
 
 echo "memory: $small_memory KB for 4000 folders, $large_memory KB for $folders"
+[ "$large_memory" -le $((small_memory + 2000)) ]
+
+pages=${PAGES:-100000}
+fill_with_pages small-site 20000
+fill_with_pages large-site "$pages"
+small_memory=$(survey small-site)
+large_memory=$(survey large-site)
+expect_text "$((2 * pages + 1)) 100.0%  files seen"
+expect_text "$((2 * pages)) 100.0%  cache/"
+expect_text " 1   0.0%  elsewhere"
+
+echo "memory: $small_memory KB for 20000 pages, $large_memory KB for $pages"
 [ "$large_memory" -le $((small_memory + 2000)) ]
