@@ -1,0 +1,233 @@
+// Compares the survey of a drawn account with a slow model, which keeps every file and follows the
+// rules for places word for word. It shares only the verdict on a given set of ages.
+import file_details
+import io
+import system { FakeDisk }
+import ./ages { Ages, History, day }
+import ./growth
+import ./summary { Summary }
+import ./survey
+
+with Fs, Disk, FileInfo, FileControl = FakeDisk.new()
+
+// The deepest come first.
+table Spot | template: Str       | paths: [Str] {
+  thumbs   | "cache/<n>/thumbs/" | ["cache/1/thumbs/", "cache/2/thumbs/"]
+  shards   | "cache/<n>/"        | ["cache/1/", "cache/2/"]
+  pages    | "cache/pages/"      | ["cache/pages/"]
+  cache    | "cache/"            | ["cache/"]
+  caches   | "caches/"           | ["caches/"]
+  top      | ""                  | [""]
+}
+
+// A batch's files have names of one family, or of a new family every `few` or `dozen`, or of none.
+table Naming | family_size: Int {
+  numbered   | 1000
+  dozen      | 12
+  few        | 9
+  worded     | 1
+}
+
+table Dating | newest: Int | days: Int {
+  weekly     | 0           | 7
+  young      | 0           | 20
+  piling     | 0           | 60
+  borderline | 34          | 2
+  ancient    | 400         | 1
+  skewed     | -3          | 6
+  future     | -365        | 1
+}
+
+table Amount | files: Int {
+  stray      | 1
+  some_files | 10
+  half       | 50
+  most       | 98
+  enough     | 110
+}
+
+data Batch { spot: Spot, naming: Naming, dating: Dating, amount: Amount }
+type Batches = List<Batch> where it.size <= 7
+type Top = Int where 1 <= it <= 12
+
+// `folder` is the template of the one that it lies in. A negative age is in the future.
+data File { path: Text, folder: Text, kind: Text, days: Int }
+
+fn inside_top(path: Str) -> Path {
+  top: Path = "top"
+  top.inside(path.trim_suffix("/")) else panic("it's inside")
+}
+
+fn make(batches: [Batch]) -> List<File> {
+  var files = List<File>()
+  for Batch { spot, naming, dating, amount } in batches {
+    for number in 0..amount.files {
+      series = if naming is :worded { files.size } else { number / naming.family_size }
+      name = "{naming.name}{"_".repeat(series % 30)}-{"_".repeat(series / 30)}."
+      path = "{spot.paths[number % spot.paths.size]}{name}{files.size}"
+      Fs.files["top/{path}"] = []
+      days = dating.newest + number % dating.days
+      files.push(File { path, folder: spot.template, kind: spot.template + name, days })
+    }
+  }
+
+  for spot in Spot.all.filter(spot => spot is not :top) {
+    (above, _) = spot.template.trim_suffix("/").cut_last('/')
+    folder = if spot.template.count("/") == 1 { "" } else { "{above}/" }
+    for path in spot.paths {
+      io.make_folders(inside_top(path))
+      files.push(File { path, folder, kind: spot.template, days: 400 })
+    }
+  }
+
+  for file in files {
+    time = system.FileTime.of(Clock.now() - day * file.days - 1h)
+    file_details.set_times(inside_top(file.path), time, time)
+  }
+
+  files
+}
+
+fn history_of(files: [File]) -> History {
+  var ages = Ages.new()
+  now = Clock.now()
+  for file in files { ages.add(now - day * file.days - 1h, now) }
+  ages.past
+}
+
+// `sizes` has the number of each kind of file.
+data Model {
+  files: List<File>,
+  dated: List<File>,
+  sizes: Map<Text, Int>,
+  dated_sizes: Map<Text, Int>,
+  rarity: Int,
+}
+
+fn Model.new(files: [File], rarity: Int) -> Model {
+  dated = files.filter(file => file.days >= 0)
+  var sizes = Map<Text, Int>(), dated_sizes = Map<Text, Int>()
+  for file in files { sizes.increment(file.kind) }
+  for file in dated { dated_sizes.increment(file.kind) }
+  Model { files, dated, sizes, dated_sizes, rarity }
+}
+
+fn Model.can_be_judged(self, count: Int) -> Bool { count >= 10 and count * @rarity > @dated.size }
+
+fn Model.is_judged(self, kind: Str) -> Bool { @can_be_judged(@dated_sizes.get(kind) else 0) }
+
+fn Model.is_family(self, kind: Str) -> Bool {
+  @is_judged(kind) or (@sizes[kind] >= 10 and @sizes[kind] * @rarity > @files.size)
+}
+
+fn Model.places(self) -> List<Text> {
+  var chosen = List<Text>()
+  var remaining = @dated.filter(
+    file => not (@is_judged(file.kind) and @dated_sizes[file.kind] * 20 > @dated.size)
+  )
+  for spot in Spot.all.filter(spot => spot is not :top) {
+    count = remaining.count(file => file.folder.starts_with(spot.template))
+    if count >= 100 and count * 20 > @dated.size {
+      chosen.push(spot.template)
+      remaining.retain(file => not file.folder.starts_with(spot.template))
+    }
+  }
+
+  chosen
+}
+
+// It's empty for a file that's in no place.
+fn place_of(file: File, chosen: [Text]) -> Text {
+  chosen.filter(place => file.folder.starts_with(place)).max_by(place => place.size) else ""
+}
+
+fn Model.verdict(self, files: History, others: [History]) -> Growth {
+  companions = others
+    .filter(other => growth.may_be_new_flood(other) and other.count <= 2 * files.count)
+    .sum(other => other.count)
+  is_flood = growth.may_be_new_flood(files)
+  growth.judge(files, @dated.size, if is_flood { companions - files.count } else { 0 })
+}
+
+data Verdicts { families: Map<Text, Growth>, places: Map<Text, Growth>, pool: Growth }
+
+fn Model.verdicts(self) -> Verdicts {
+  chosen = @places()
+  families = Map.of(
+    @dated_sizes.keys().filter(kind => @is_judged(kind)),
+    kind => (kind, history_of(@dated.filter(file => file.kind == kind))),
+  )
+
+  loose = @dated.filter(file => not @is_judged(file.kind))
+  var pool = loose.filter(file => place_of(file, chosen) == ""), alone = Map<Text, History>()
+  for place in chosen {
+    lone = loose.filter(file => place_of(file, chosen) == place)
+    aged = lone.filter(file => file.days >= 35)
+    if not @can_be_judged(lone.size) {
+      pool.append(lone)
+    } else if aged.size * 100 < lone.size {
+      pool.append(aged)
+      alone[place] = history_of(lone.filter(file => file.days < 35))
+    } else {
+      alone[place] = history_of(lone)
+    }
+  }
+
+  Verdicts {
+    families: Map.of(families.keys(), kind => (kind, @verdict(families[kind], families.values()))),
+    places: Map.of(
+      alone.keys(),
+      place => (place, @verdict(alone[place], families.values() + alone.values())),
+    ),
+    pool: growth.judge(history_of(pool), @dated.size),
+  }
+}
+
+fn gain_of(verdicts: [Growth]) -> Gain {
+  Gain {
+    expected: verdicts.filter(each => each.finding.accumulates).sum(each => each.pace),
+    worst: verdicts.sum(each => each.pace),
+  }
+}
+
+fn expect_same(summed: Summary, model: Model) {
+  (chosen, verdicts) = (model.places(), model.verdicts())
+  expect summed.seen == model.files.size
+  expect summed.gain
+    == gain_of(verdicts.families.values() + verdicts.places.values() + [verdicts.pool])
+
+  samples = summed.rows.map(row => row.tally.sample_paths()[0].utf8_lossy())
+  listed = model.files.filter(file => samples.has(file.path)).map(file => file.kind)
+  leftover = model.files.filter(file => not listed.has(file.kind))
+  shown = chosen
+    .map(place => (place, leftover.filter(file => place_of(file, chosen) == place)))
+    .filter(((_, files)) => files.size >= 100)
+    .sorted_by(((place, files)) => (-files.size, place[..]))
+  Breakdown { entries, elsewhere, elsewhere_gain } = summed.breakdown
+  expect entries.map(entry => entry.template.utf8_lossy()) == shown.map(((place, _)) => place)
+  expect elsewhere.count() == leftover.size - shown.sum(((_, files)) => files.size)
+  expect elsewhere_gain.worst + entries.sum(entry => entry.gain().worst)
+    == summed.leftover_gain.worst
+
+  for at, entry in entries {
+    (place, files) = shown[at]
+    kinds = Set.of(files.map(file => file.kind)).keys().filter(kind => model.is_family(kind))
+    expect entry.tally.count() == files.size and entry.tally.ages.past == history_of(files)
+    expect entry.tally.sample_paths().all(path => files.any(file => file.path.bytes == path))
+    expect entry.lone_count == files.count(file => not model.is_family(file.kind))
+    expect entry.lone_growth == (verdicts.places.get(place) else Growth { finding: :no_dates })
+    expect entry.family_count == kinds.size
+    expect entry.family_gain == gain_of(kinds.filter_map(kind => verdicts.families.get(kind)))
+  }
+}
+
+test "the places, their entries and the growth are those of a slow model" (
+  batches: Batches,
+  top: Top,
+  is_strict: Bool,
+) {
+  set_time_limit(120s)
+  rarity = if is_strict { 25 } else { 5000 }
+  files = make(batches)
+  expect_same(summary.summarize(survey.run("top", rarity).counts, top), Model.new(files, rarity))
+}
