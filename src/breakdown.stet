@@ -3,7 +3,7 @@ import ./census { Counts }
 import ./forecast { Gain }
 import ./growth { Growth }
 import ./places
-import ./summary { Row, lone_gain }
+import ./summary { Row, expected_lone_gain }
 import ./tally { Tally }
 
 const min_entry_size = 100
@@ -22,13 +22,13 @@ pub fn Entry.gain(self) -> Gain { Gain.of(@lone_growth).plus(@family_gain) }
 
 pub data Breakdown { entries: List<Entry>, elsewhere: Tally, elsewhere_gain: Gain }
 
-pub spec fn Breakdown.count(self) -> Int {
-  @entries.sum(entry => entry.tally.count()) + @elsewhere.count()
-}
+pub spec fn Breakdown.count(self) -> Int { count_of(@entries) + @elsewhere.count() }
 
 pub spec fn Breakdown.expected_gain(self) -> Int {
   expected_gain_of(@entries) + @elsewhere_gain.expected
 }
+
+spec fn count_of(entries: [Entry]) -> Int { entries.sum(entry => entry.tally.count()) }
 
 spec fn expected_gain_of(entries: [Entry]) -> Int {
   entries.sum(entry => Gain.of(entry.lone_growth).expected + entry.family_gain.expected)
@@ -39,14 +39,18 @@ pub fn Breakdown.of(counts: Counts, unlisted: [Row]) -> Breakdown {
   // Nothing is lost, or shown twice.
   claim result.count() == counts.leftover.count() + unlisted.sum(row => row.tally.count())
   claim result.expected_gain()
-    == lone_gain(counts.past).expected + unlisted.sum(row => Gain.of(row.growth).expected)
+    == expected_lone_gain(counts.past) + unlisted.sum(row => Gain.of(row.growth).expected)
 
   claim every entry in result.entries { entry.tally.count() >= 100 }
 
   var all = all_entries(counts, unlisted)
   rest = all.pop() else panic("the last entry has what's in no place")
   var entries = List<Entry>(), elsewhere = copy rest.tally, elsewhere_gain = rest.gain()
-  for entry in all {
+  for at, entry in all {
+    invariant count_of(entries) + elsewhere.count() == count_of(all[..at]) + rest.tally.count()
+    invariant expected_gain_of(entries) + elsewhere_gain.expected
+      == expected_gain_of(all[..at]) + rest.gain().expected
+
     if entry.tally.count() >= min_entry_size {
       entries.push(entry)
     } else {
@@ -61,22 +65,38 @@ pub fn Breakdown.of(counts: Counts, unlisted: [Row]) -> Breakdown {
 
 // Returns an entry for each place, and then one for the files that are in none.
 fn all_entries(counts: Counts, unlisted: [Row]) -> List<Entry> {
+  claim count_of(result) == counts.leftover.count() + unlisted.sum(row => row.tally.count())
+  claim expected_gain_of(result)
+    == expected_lone_gain(counts.past) + unlisted.sum(row => Gain.of(row.growth).expected)
+
   dated = counts.past
   var entries = List<Entry>()
   for at, files in dated.lone {
+    invariant count_of(entries) == 0
+    invariant expected_gain_of(entries)
+      == dated.lone[..at].sum(done => Gain.of(dated.judge_lone(done)).expected)
+
     template = template_of(counts, dated.places[at])
     entries.push(Entry { template, lone_growth: dated.judge_lone(files) })
   }
 
   entries.push(Entry { template: [], lone_growth: dated.judge_pool() })
 
-  for pile in counts.piles {
+  for at, pile in counts.piles {
+    invariant count_of(entries) == counts.piles[..at].sum(done => done.tally.count())
+    invariant expected_gain_of(entries) == expected_lone_gain(dated)
+
     edit entry = entries[places.find(dated.places, pile.folder) else dated.places.size]
     entry.tally.absorb(pile.tally)
     entry.lone_count += pile.tally.count()
   }
 
-  for row in unlisted {
+  for at, row in unlisted {
+    invariant count_of(entries)
+      == counts.leftover.count() + unlisted[..at].sum(done => done.tally.count())
+    invariant expected_gain_of(entries)
+      == expected_lone_gain(dated) + unlisted[..at].sum(done => Gain.of(done.growth).expected)
+
     edit entry = entries[places.find(dated.places, row.folder) else dated.places.size]
     entry.tally.absorb(row.tally)
     entry.family_count += 1

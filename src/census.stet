@@ -207,6 +207,16 @@ pub spec fn judged_alone(families: [Family], dated: Past) -> [Group] {
   groups(families).filter(group => dated.is_judged_alone(group.history))
 }
 
+proof fn one_more_family(families: [Family], family: Family, dated: Past) {
+  claim judged_alone(families + [family], dated)
+    == judged_alone(families, dated) + judged_alone([family], dated)
+  claim if not dated.is_judged_alone(family.tally.ages.past) {
+    judged_alone([family], dated).is_empty()
+  }
+
+  prove groups(families + [family]) == groups(families) + groups([family])
+}
+
 // Keeps the families that have more than one in `rarity` of the files, or of those that are dated
 // in the past. Whether a smaller one made the shortlist depends on the order of the listing, so
 // they all join the leftovers.
@@ -238,6 +248,8 @@ pub fn Census.finish(self, rarity: Int) -> Counts {
       }
     }
 
+    proof one_more_family(families, family, dated)
+    proof one_more_family(candidates[..at], family, dated)
     if is_large(family.tally.count(), @seen, rarity)
         or dated.is_judged_alone(family.tally.ages.past) {
       families.push(family)

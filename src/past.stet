@@ -44,15 +44,21 @@ pub fn Past.of(families: [Group], piles: [Group], rarity: Int) -> Past {
   chosen = choose_places(families, piles, count, rarity)
   loose = families.filter(family => not is_large(family.history.count, count, rarity)) + piles
   var lone = List.filled(chosen.size, History.new()), pool = History.new()
-  for group in loose {
+  for done, group in loose {
+    invariant lone.size == chosen.size
+    invariant pool.count + lone.sum(each => each.count) == files_in(loose[..done])
+
     edit history = if places.find(chosen, group.folder) is some(at) { lone[at] } else { pool }
     history.absorb(group.history)
   }
 
-  for edit history in lone {
-    (judged, pooled) = divide(history, count, rarity)
+  for at in 0..chosen.size {
+    invariant lone.size == chosen.size
+    invariant pool.count + lone.sum(each => each.count) == files_in(loose)
+
+    (judged, pooled) = divide(lone[at], count, rarity)
     pool.absorb(pooled)
-    history = judged
+    lone[at] = judged
   }
 
   flood_sizes = families

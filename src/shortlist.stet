@@ -43,17 +43,19 @@ pub fn Shortlist.offer(edit self, key: Key) {
   }
 }
 
+spec fn repeated(key: Key, times: Int) -> [Key] { range_list(0, times).map(_ => key) }
+
 // Does the same as that many offers, but at once.
 pub fn Shortlist.offer_many(edit self, key: Key, times: Size) {
   claim @capacity == old @capacity
-  claim @offered == old @offered + List.filled(times, key)
+  claim @offered == old @offered + repeated(key, times)
 
   for done in 0..times {
-    invariant @capacity == old @capacity and @offered == old @offered + List.filled(done, key)
+    invariant @capacity == old @capacity and @offered == old @offered + repeated(key, done)
 
     if edit @votes.get(key) is some(votes) {
       votes += times - done
-      @offered = proof_only(@offered + List.filled(times - done, key))
+      @offered = proof_only(@offered + repeated(key, times - done))
       return
     }
 

@@ -39,7 +39,7 @@ pub fn summarize(counts: Counts, top: Int) -> Summary {
   // The growth comes from the files that are dated in the past, and from nothing else.
   claim result.gain.worst == worst_gain(counts.families, counts.past) + lone_gain(counts.past).worst
   claim result.gain.expected
-    == expected_gain(counts.families, counts.past) + lone_gain(counts.past).expected
+    == expected_gain(counts.families, counts.past) + expected_lone_gain(counts.past)
   claim result.busiest_day == counts.past.busiest_day
 
   judged = judge_families(counts)
@@ -89,16 +89,19 @@ pub fn summarize(counts: Counts, top: Int) -> Summary {
 }
 
 // The gain of the files that aren't judged with a family.
-pub fn lone_gain(dated: Past) -> Gain {
+fn lone_gain(dated: Past) -> Gain {
   claim result.worst
     == dated.lone.sum(files => dated.judge_lone(files).pace) + dated.judge_pool().pace
-  claim result.expected
-    == dated.lone.sum(files => Gain.of(dated.judge_lone(files)).expected)
-      + Gain.of(dated.judge_pool()).expected
+  claim result.expected == expected_lone_gain(dated)
 
   var gain = Gain.of(dated.judge_pool())
   for files in dated.lone { gain = gain.plus(Gain.of(dated.judge_lone(files))) }
   gain
+}
+
+pub spec fn expected_lone_gain(dated: Past) -> Int {
+  dated.lone.sum(files => Gain.of(dated.judge_lone(files)).expected)
+    + Gain.of(dated.judge_pool()).expected
 }
 
 spec fn worst_gain(families: [Family], dated: Past) -> Int {
