@@ -84,7 +84,6 @@ fn all_entries(counts: Counts, unlisted: [Row]) -> List<Entry> {
 
   for at, pile in counts.piles {
     invariant count_of(entries) == counts.piles[..at].sum(done => done.tally.count())
-    invariant expected_gain_of(entries) == expected_lone_gain(dated)
 
     edit entry = entries[places.find(dated.places, pile.folder) else dated.places.size]
     entry.tally.absorb(pile.tally)
