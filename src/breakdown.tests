@@ -1,5 +1,6 @@
 // Compares the survey of a drawn account with a slow model, which keeps every file and follows the
 // rules for places word for word. It shares only the verdict on a given set of ages.
+import clock { FakeClock }
 import file_details
 import io
 import system { FakeDisk }
@@ -9,6 +10,9 @@ import ./summary { Summary }
 import ./survey
 
 with Fs, Disk, FileInfo, FileControl = FakeDisk.new()
+
+// Ages are compared exactly, and the fake disk's calls take time.
+with Clock = FakeClock { frozen: true }
 
 // The deepest come first.
 table Spot | template: Str       | paths: [Str] {
@@ -230,4 +234,25 @@ test "the places, their entries and the growth are those of a slow model" (
   rarity = if is_strict { 25 } else { 5000 }
   files = make(batches)
   expect_same(summary.summarize(survey.run("top", rarity).counts, top), Model.new(files, rarity))
+}
+
+test "wherever recent files lie, the earliest case and the busiest day allow for them" (
+  batches: Batches,
+) {
+  set_time_limit(120s)
+  files = make(batches)
+  summed = summary.summarize(survey.run("top").counts, top: 10)
+  by_day = List.filled_by(14, days => files.count(file => file.days == days))
+  expect summed.gain.worst >= by_day.sum() and by_day.max() == summed.busiest_day
+}
+
+test "files from the future change no place, verdict or pace" (batches: Batches, skewed: Batches) {
+  set_time_limit(120s)
+  _ = make(batches)
+  before = survey.run("top", rarity: 25).counts
+  _ = make(batches + skewed.map(batch => Batch { ..batch, dating: :future }))
+  after = survey.run("top", rarity: 25).counts
+  expect after.seen == before.seen + skewed.sum(batch => batch.amount.files)
+  expect after.past.places == before.past.places and after.past.lone == before.past.lone
+  expect summary.summarize(after, top: 10).gain == summary.summarize(before, top: 10).gain
 }
