@@ -1,7 +1,7 @@
 # Notes
 
 ## Open questions
-- **Should a place's young lone files help a young family toward half of the account?** They're judged "as if they were one family", but "families keep their own verdicts". So a place counts the young families and places beside it, and a family counts only families. A job that writes as many numbered files as worded ones may then have its place called growing and its family steady. The earliest forecast covers both.
+- **What should `--as-of` do with a day that hasn't ended?** It's accepted, and ages are measured from that day's end. A survey made then would use the files that are dated between now and then, but rule 3 forbids it. So those stay "dated in the future" and feed nothing, and rule 10 gives way for them. Refusing a day after today would be the other choice.
 
 ## Rules that must always hold
 1. The families' counts and the leftover count add up exactly to the files seen.
@@ -12,6 +12,9 @@
 6. The survey changes nothing in the account, and never leaves it by a link, or by a mount that the system tells apart.
 7. If part of the account couldn't be read, the report says so.
 8. The places shown and `elsewhere` add up exactly to the leftover. If the account holds still, no place is missed or miscounted, in whatever order its files come.
+9. `--as-of` never changes the number of files seen.
+10. If nothing in the account is dated after the day of `--as-of`, or in the future, the verdicts and forecasts are those that a survey at the end of that day would have given.
+11. A file dated after the day of `--as-of` is counted, but has no part in any age, verdict, pace or choice of places.
 
 ## Other rules
 **Counting**
@@ -55,11 +58,18 @@
 - A burst from the last 14 days is taken to be still going, since the full account may be all that stopped it. One that's no more than twice an earlier burst is taken for a periodic job, and is spread over the four weeks.
 - A family that has been silent for 14 days, and isn't abandoned, has just the files of those four weeks as its pace. They're spread over the silence, if that's longer.
 
+**Judging as of a day**
+- With `--as-of DATE`, ages are measured from the midnight in UTC that ends that day. A file that's dated at that very midnight is dated after DATE. In the other rules, "dated in the past" then means neither after DATE nor in the future.
+- Each file has the date that it has without the option. So a folder that's named for a day after DATE still dates what's below it, if that day has begun.
+- The report begins with `Judged as of DATE.` and an empty line. Every line of ages notes its files from later days as `dated after DATE`, even those that are also in the future.
+- The forecasts still start from all the files seen, and aren't shortened by the days since DATE.
+- A DATE that isn't written as 2026-12-15, or isn't on the calendar, is refused with exit code 2 and no report.
+
 **Places**
 - A lone file is one that's in no family. Folders whose paths share a template count as one folder, and so does all that's shown as `<more>` below one. A folder itself lies in its parent.
 - Places are chosen from the files that are dated in the past, leaving aside each judged family that has over 1 in 20 of them. From the deepest folders up, a folder is a place if the remaining files below it that no deeper place took number at least 100, and over 1 in 20 of all that are dated in the past. The top folder is never one.
 - Every file, whatever its date, belongs to the deepest place above it. `--top` changes no place, verdict or forecast.
-- A place's lone files are judged as one family, along with the dated files of its families that aren't judged. Toward half of the account, they count other places as well as families. No family's verdict depends on a place.
+- A place's lone files are judged as one family, along with the dated files of its families that aren't judged. Toward half of the account, a place counts the young families and places beside it, and a family counts only families.
 - One pool is judged as if it were a family, whatever its size, and counts no others toward that half. It has the lone files that are in no place, and those of a place with too few for a family. It also has a place's lone files that are 35 days old or more, if they're under 1 in 100 of its dated ones. Whether a place has too few is decided before those are taken out.
 - "Where the leftover is" has an entry for each place with at least 100 files in the leftover, which are its lone files and its unlisted families. The largest comes first, and ties go by path. With no such place, there's no section.
 - An entry has a line on its lone files and one on its smaller families, if it has any. The first gives a verdict only if they were judged by themselves. The gain of a family that isn't judged is never on the second.
