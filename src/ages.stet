@@ -1,4 +1,5 @@
 // Sums up the ages of any number of files in a fixed amount of memory.
+import time
 
 pub const day = 24h
 
@@ -100,42 +101,66 @@ pub fn History.split(self) -> (History, History) {
   )
 }
 
+// Ages are measured from `now`, or from `day_end` if the account is judged as of some day.
+pub data Vantage { now: Moment, day_end: Moment? = none }
+
+pub fn Vantage.new(now: Moment, as_of: time.Date?) -> Vantage {
+  Vantage { now, day_end: as_of.map(date => date.start_of_day() + day) }
+}
+
+// The midnight that ends a day belongs to the next.
+fn Vantage.is_later(self, date: Moment) -> Bool { @day_end is some(end) and date >= end }
+
+// A file from the future is never in the past, even as of a day that hasn't ended.
+pub fn Vantage.is_past(self, date: Moment) -> Bool { date <= @now and not @is_later(date) }
+
+fn Vantage.age_of(self, date: Moment) -> Duration { (@day_end else @now) - date }
+
+// Whether a file with this date must have no part in any age.
+pub spec fn is_too_late(date: Moment?, vantage: Vantage) -> Bool {
+  date is some(moment)
+    and (moment > vantage.now or (vantage.day_end is some(end) and moment >= end))
+}
+
 pub type Ages {
   pub readonly past: History = History {},
+  pub readonly later: Size = 0,  // dated after the day that's judged, even if in the future
   pub readonly future: Size = 0,
   pub readonly undated: Size = 0,
 }
 
 pub fn Ages.new() -> Ages { Ages {} }
 
-pub fn Ages.count(self) -> Int { @past.count + @future + @undated }
+pub fn Ages.count(self) -> Int { @past.count + @later + @future + @undated }
 
-pub fn Ages.add(edit self, date: Moment?, now: Moment) {
+pub fn Ages.add(edit self, date: Moment?, vantage: Vantage) {
   claim @count() == old @count() + 1
 
-  // A file from the future is counted, and leaves no trace in the history.
-  claim if date is some(moment) and moment > now {
-    @future == old @future + 1 and identical(@past, old @past)
+  // A file from the future or a later day is counted, and leaves no trace in the history.
+  claim if is_too_late(date, vantage) {
+    @later + @future == old @later + old @future + 1 and identical(@past, old @past)
   }
+
+  claim @later
+    == old @later + Int(date is some(moment) and vantage.day_end is some(end) and moment >= end)
 
   claim if date is none { @undated == old @undated + 1 and identical(@past, old @past) }
 
   // Any other is recorded under its age, and no other.
-  claim if date is some(moment) and moment <= now { @past.count == old @past.count + 1 }
-  claim if date is some(moment) and moment <= now {
-    every days in 0..history_days {
-      @past.by_day[days] == (old @past).by_day[days] + Int(days == (now - moment) / 24h)
-    }
-  }
-
-  claim if date is some(moment) and moment <= now {
-    is_joined(@past.span, old @past.span, Span { newest: now - moment, oldest: now - moment })
+  claim if date is some(moment) and not is_too_late(date, vantage) {
+    age = (vantage.day_end else vantage.now) - moment
+    @past.count == old @past.count + 1
+      and is_joined(@past.span, old @past.span, Span { newest: age, oldest: age })
+      and every days in 0..history_days {
+        @past.by_day[days] == (old @past).by_day[days] + Int(days == age / 24h)
+      }
   }
 
   match date {
     none => @undated += 1
-    some(moment) if moment > now => @future += 1
-    some(moment) => @past.add(now - moment)
+    some(moment) if vantage.is_past(moment) => @past.add(vantage.age_of(moment))
+    some(moment) if vantage.is_later(moment) => @later += 1
+    some(_) => @future += 1
   }
 }
 
@@ -149,6 +174,7 @@ pub fn Ages.absorb(edit self, other: Ages) {
   }
 
   @past.absorb(other.past)
+  @later += other.later
   @future += other.future
   @undated += other.undated
 }

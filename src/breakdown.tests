@@ -4,7 +4,7 @@ import clock { FakeClock }
 import file_details
 import io
 import system { FakeDisk }
-import ./ages { Ages, History, day }
+import ./ages { Ages, History, Vantage, day }
 import ./growth
 import ./summary { Summary }
 import ./survey
@@ -95,7 +95,7 @@ fn make(batches: [Batch]) -> List<File> {
 fn history_of(files: [File]) -> History {
   var ages = Ages.new()
   now = Clock.now()
-  for file in files { ages.add(now - day * file.days - 1h, now) }
+  for file in files { ages.add(now - day * file.days - 1h, Vantage { now }) }
   ages.past
 }
 

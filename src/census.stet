@@ -1,4 +1,5 @@
 // Counts files exactly, under the families on a shortlist or else as leftovers.
+import ./ages { Vantage, is_too_late }
 import ./leftovers { Leftovers, Pile }
 import ./past { Group, Past, is_large }
 import ./shapes { Shape, Template }
@@ -86,7 +87,7 @@ pub fn Census.enter(edit self, folder: Shape) -> Size {
 }
 
 // The top folder's files go on pile 0.
-pub fn Census.add(edit self, file: Shape, date: Moment?, now: Moment, pile: Size = 0) {
+pub fn Census.add(edit self, file: Shape, date: Moment?, vantage: Vantage, pile: Size = 0) {
   claim @seen == old @seen + 1
   claim @counted == old @counted + [file.key]
   claim @key_count() == old @key_count() and @unexpected.capacity == old @unexpected.capacity
@@ -98,23 +99,23 @@ pub fn Census.add(edit self, file: Shape, date: Moment?, now: Moment, pile: Size
     @count_of(key) == (old self).count_of(key) + Int(key == file.key and @is_shortlisted(key))
   }
 
-  // One that's dated in the future changes nothing that growth is estimated from.
-  claim if date is some(moment) and moment > now { @has_same_past(old self) }
+  // One from the future or a later day changes nothing that growth is estimated from.
+  claim if is_too_late(date, vantage) { @has_same_past(old self) }
 
   @seen += 1
   @counted = proof_only(@counted + [file.key])
   if edit @families.get(file.key) is some(family) {
     family.template.widen(file)
-    family.tally.add(file.path, date, now)
+    family.tally.add(file.path, date, vantage)
   } else if @unseen_keys.swap_remove(file.key) {
     var tally = Tally.new()
-    tally.add(file.path, date, now)
+    tally.add(file.path, date, vantage)
     @families[file.key] = Family { template: Template.of(file), tally }
     prove @families.values() == (old @families).values() + [@families[file.key]]
     prove groups(@families.values())
       == groups((old @families).values()) + groups([@families[file.key]])
   } else {
-    @leftovers.add(pile, file.path, date, now)
+    @leftovers.add(pile, file.path, date, vantage)
     @unexpected.offer(file.key)
   }
 }

@@ -1,4 +1,4 @@
-import ./ages { Ages }
+import ./ages { Ages, Vantage }
 
 const now = Moment.from_seconds(1_800_000_000)
 
@@ -10,7 +10,7 @@ fn ages_of(runs: [Run]) -> Ages {
   for run in runs {
     for days in run.newest..run.oldest {
       if (days - run.newest) % run.step != 0 { continue }
-      for _ in 0..run.size { ages.add(now - day * days - 1h, now) }
+      for _ in 0..run.size { ages.add(now - day * days - 1h, Vantage { now }) }
     }
   }
 
@@ -99,9 +99,9 @@ test "an old family that hardly gains is steady, and so is a recent burst" {
 
 test "files from the future change no judgment" (past: List<u16>, future: List<u32>) {
   var ages = Ages.new()
-  for hours in past { ages.add(now - 1h * hours, now) }
+  for hours in past { ages.add(now - 1h * hours, Vantage { now }) }
   before = judge(ages.past, 100)
-  for seconds in future { ages.add(now + 1us + 1s * seconds, now) }
+  for seconds in future { ages.add(now + 1us + 1s * seconds, Vantage { now }) }
   expect judge(ages.past, 100) == before
   expect (before.finding == :no_dates) == past.is_empty()
 }

@@ -1,5 +1,6 @@
 // Counts the files that are in no family, by where they lie. Only a few folders are watched, and a
 // file is counted under the deepest of those above it, or else under the top folder.
+import ./ages { Vantage }
 import ./past { Group }
 import ./shapes { Shape, Template }
 import ./shortlist { Key }
@@ -53,10 +54,10 @@ pub fn Leftovers.enter(edit self, folder: Shape) -> Size {
   at
 }
 
-pub fn Leftovers.add(edit self, pile: Size, path: [u8], date: Moment?, now: Moment) {
+pub fn Leftovers.add(edit self, pile: Size, path: [u8], date: Moment?, vantage: Vantage) {
   claim @count() == old @count() + 1 and @piles.size == old @piles.size
 
-  @piles[pile].tally.add(path, date, now)
+  @piles[pile].tally.add(path, date, vantage)
 }
 
 // Takes in some files that lie in `folder`.

@@ -1,4 +1,4 @@
-import ./ages { Ages, day }
+import ./ages { Ages, Vantage, day }
 
 const now = Moment.from_seconds(1_800_000_000)
 
@@ -6,7 +6,7 @@ const now = Moment.from_seconds(1_800_000_000)
 fn daily(folder: Str, size: Int, newest: Int, oldest: Int) -> Group {
   var ages = Ages.new()
   for days in newest..=oldest {
-    for _ in 0..size { ages.add(now - day * days - 1h, now) }
+    for _ in 0..size { ages.add(now - day * days - 1h, Vantage { now }) }
   }
 
   Group { folder: copy folder.bytes, history: ages.past }

@@ -1,4 +1,5 @@
 // Chooses the families to report, and adds up their growth.
+import ./ages { Vantage, is_too_late }
 import ./breakdown { Breakdown }
 import ./census { Census, Counts, Family }
 import ./forecast { Gain }
@@ -143,23 +144,24 @@ fn judge_families(counts: Counts) -> List<Row> {
   rows
 }
 
-// Counting a file from the future leaves the places, the account's growth and its busiest day
-// exactly as they were. Nothing calls this: it states that rule for the prover.
+// Counting a file from the future, or from after the day that's judged, leaves the places, the
+// account's growth and its busiest day exactly as they were. Nothing calls this: it states that
+// rule for the prover.
 pub fn future_file_is_ignored(
   counted: Census,
   folder: Shape,
   file: Shape,
   date: Moment,
-  now: Moment,
+  vantage: Vantage,
   rarity: Int,
   top: Int,
 ) -> Bool {
-  require date > now
+  proved require is_too_late(date, vantage)
   claim result
 
   var more = copy counted
   pile = more.enter(folder)
-  more.add(file, date, now, pile)
+  more.add(file, date, vantage, pile)
   (fewer_counts, more_counts) = (counted.finish(rarity), more.finish(rarity))
   (before, after) = (summarize(fewer_counts, top), summarize(more_counts, top))
   more_counts.past == fewer_counts.past

@@ -13,7 +13,7 @@ fn counts_of(families: [Daily], rarity: Int = 1000) -> Counts {
   for family in families {
     for number in 0..family.size {
       file = shape_of("{family.prefix}{number}")
-      census.add(file, now - day * (family.newest + number), now)
+      census.add(file, now - day * (family.newest + number), Vantage { now })
     }
   }
 
@@ -80,7 +80,7 @@ test "the families of an account that has just been copied in aren't one flood" 
   var census = Census.new(prefixes.map(prefix => shape_of("{prefix}0").key), spare: 0)
   for prefix in prefixes {
     for number in 0..30 {
-      census.add(shape_of("{prefix}{number}"), now - age - 1m * number, now)
+      census.add(shape_of("{prefix}{number}"), now - age - 1m * number, Vantage { now })
     }
   }
 

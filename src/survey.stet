@@ -2,6 +2,7 @@
 // large. The second counts, so the totals agree with each other even if files come and go
 // meanwhile. Rarely, both have to be made again: if the account changed, or files from the future
 // crowded a list.
+import ./ages { Vantage }
 import ./census { Census, Counts, has_family, is_large_among, is_main_among, is_same_mix }
 import ./past { is_large }
 import ./places { Candidates }
@@ -117,11 +118,11 @@ fn shortlists(top: Path, detail: Detail, rarity: Size) -> (Shortlist, Candidates
 
   var shortlist = Shortlist.new(rarity - 1), folders = Candidates.new()
   omissions = walk.walk(top, detail, (trail, files) => {
-    now = Clock.now()
+    vantage = Vantage { now: Clock.now() }
     folder = Shape.of_folder(trail)
     var offered: Size = 0
     for file in files {
-      if detail is :names or (file.date is some(date) and date <= now) {
+      if detail is :names or (file.date is some(date) and vantage.is_past(date)) {
         shortlist.offer(folder.child(file.name, file.is_folder).key)
         offered += 1
       }
@@ -173,14 +174,14 @@ fn count(
     invariant census.unexpected.capacity == likely.capacity
 
     // The clock is read after the dates, so a file made during the survey isn't in the future.
-    now = Clock.now()
+    vantage = Vantage { now: Clock.now() }
     folder = Shape.of_folder(trail)
     pile = census.enter(folder)
     for file in files {
       invariant every key in shortlisted { census.is_shortlisted(key) }
       invariant census.unexpected.capacity == likely.capacity
 
-      census.add(folder.child(file.name, file.is_folder), file.date, now, pile)
+      census.add(folder.child(file.name, file.is_folder), file.date, vantage, pile)
       if file.is_hard_linked { hard_linked += 1 }
     }
   })

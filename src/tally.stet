@@ -1,6 +1,6 @@
 // Sums up any number of files by their ages and a few samples.
 import xxh
-import ./ages { Ages }
+import ./ages { Ages, Vantage, is_too_late }
 
 const max_samples = 3
 
@@ -25,11 +25,11 @@ pub fn Tally.count(self) -> Int { @ages.count() }
 
 pub fn Tally.sample_paths(self) -> List<List<u8>> { @samples.map(sample => sample.path).sorted() }
 
-pub fn Tally.add(edit self, path: [u8], date: Moment?, now: Moment) {
+pub fn Tally.add(edit self, path: [u8], date: Moment?, vantage: Vantage) {
   claim @count() == old @count() + 1
-  claim if date is some(moment) and moment > now { @ages.past == old @ages.past }
+  claim if is_too_late(date, vantage) { @ages.past == old @ages.past }
 
-  @ages.add(date, now)
+  @ages.add(date, vantage)
   offer_sample(edit @samples, path)
 }
 
