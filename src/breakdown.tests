@@ -4,6 +4,7 @@ import clock { FakeClock }
 import file_details
 import io
 import system { FakeDisk }
+import time
 import ./ages { Ages, History, Vantage, day }
 import ./growth
 import ./summary { Summary }
@@ -54,15 +55,18 @@ data Batch { spot: Spot, naming: Naming, dating: Dating, amount: Amount }
 type Batches = List<Batch> where it.size <= 7
 type Top = Int where 1 <= it <= 12
 
-// `folder` is the template of the one that it lies in. A negative age is in the future.
+// `folder` is the template of the one that it lies in. A negative age is too late to be judged.
 data File { path: Text, folder: Text, kind: Text, days: Int }
+
+fn File.date(self, origin: Moment) -> Moment { origin - day * @days - 1h }
 
 fn inside_top(path: Str) -> Path {
   top: Path = "top"
   top.inside(path.trim_suffix("/")) else panic("it's inside")
 }
 
-fn make(batches: [Batch]) -> List<File> {
+// The files have their ages at `origin`.
+fn make(batches: [Batch], origin: Moment) -> List<File> {
   var files = List<File>()
   for Batch { spot, naming, dating, amount } in batches {
     for number in 0..amount.files {
@@ -85,8 +89,8 @@ fn make(batches: [Batch]) -> List<File> {
   }
 
   for file in files {
-    time = system.FileTime.of(Clock.now() - day * file.days - 1h)
-    file_details.set_times(inside_top(file.path), time, time)
+    file_time = system.FileTime.of(file.date(origin))
+    file_details.set_times(inside_top(file.path), file_time, file_time)
   }
 
   files
@@ -95,7 +99,7 @@ fn make(batches: [Batch]) -> List<File> {
 fn history_of(files: [File]) -> History {
   var ages = Ages.new()
   now = Clock.now()
-  for file in files { ages.add(now - day * file.days - 1h, Vantage { now }) }
+  for file in files { ages.add(file.date(now), Vantage { now }) }
   ages.past
 }
 
@@ -108,8 +112,8 @@ data Model {
   rarity: Int,
 }
 
-fn Model.new(files: [File], rarity: Int) -> Model {
-  dated = files.filter(file => file.days >= 0)
+fn Model.new(files: [File], rarity: Int, origin: Moment) -> Model {
+  dated = files.filter(file => file.days >= 0 and file.date(origin) <= Clock.now())
   var sizes = Map<Text, Int>(), dated_sizes = Map<Text, Int>()
   for file in files { sizes.increment(file.kind) }
   for file in dated { dated_sizes.increment(file.kind) }
@@ -216,7 +220,9 @@ fn expect_same(summed: Summary, model: Model) {
   for at, entry in entries {
     (place, files) = shown[at]
     kinds = Set.of(files.map(file => file.kind)).keys().filter(kind => model.is_family(kind))
-    expect entry.tally.count() == files.size and entry.tally.ages.past == history_of(files)
+    dated =
+      model.dated.filter(file => not listed.has(file.kind) and place_of(file, chosen) == place)
+    expect entry.tally.count() == files.size and entry.tally.ages.past == history_of(dated)
     expect entry.tally.sample_paths().all(path => files.any(file => file.path.bytes == path))
     expect entry.lone_count == files.count(file => not model.is_family(file.kind))
     expect entry.lone_growth == (verdicts.places.get(place) else Growth { finding: :no_dates })
@@ -232,15 +238,29 @@ test "the places, their entries and the growth are those of a slow model" (
 ) {
   set_time_limit(120s)
   rarity = if is_strict { 25 } else { 5000 }
-  files = make(batches)
-  expect_same(summary.summarize(survey.run("top", rarity).counts, top), Model.new(files, rarity))
+  files = make(batches, Clock.now())
+  summed = summary.summarize(survey.run("top", rarity).counts, top)
+  expect_same(summed, Model.new(files, rarity, Clock.now()))
+}
+
+type DaysAgo = Int where -5 <= it <= 40  // a negative number is a day that's still to come
+
+test "so are they as of any day" (batches: Batches, top: Top, is_strict: Bool, days: DaysAgo) {
+  set_time_limit(120s)
+  rarity = if is_strict { 25 } else { 5000 }
+  start = Clock.now().round_down(day) - day * days
+  files = make(batches, start + day)
+  summed = summary.summarize(survey.run("top", rarity, as_of: time.date(start)).counts, top)
+  expect_same(summed, Model.new(files, rarity, start + day))
+  expect summed.rows.sum(row => row.tally.ages.later) + summed.leftover.ages.later
+    == files.count(file => time.date(file.date(start + day)) > time.date(start))
 }
 
 test "wherever recent files lie, the earliest case and the busiest day allow for them" (
   batches: Batches,
 ) {
   set_time_limit(120s)
-  files = make(batches)
+  files = make(batches, Clock.now())
   summed = summary.summarize(survey.run("top").counts, top: 10)
   by_day = List.filled_by(14, days => files.count(file => file.days == days))
   expect summed.gain.worst >= by_day.sum() and by_day.max() == summed.busiest_day
@@ -248,9 +268,9 @@ test "wherever recent files lie, the earliest case and the busiest day allow for
 
 test "files from the future change no place, verdict or pace" (batches: Batches, skewed: Batches) {
   set_time_limit(120s)
-  _ = make(batches)
+  _ = make(batches, Clock.now())
   before = survey.run("top", rarity: 25).counts
-  _ = make(batches + skewed.map(batch => Batch { ..batch, dating: :future }))
+  _ = make(batches + skewed.map(batch => Batch { ..batch, dating: :future }), Clock.now())
   after = survey.run("top", rarity: 25).counts
   expect after.seen == before.seen + skewed.sum(batch => batch.amount.files)
   expect after.past.places == before.past.places and after.past.lone == before.past.lone

@@ -1,7 +1,8 @@
 // Surveys a tree in two walks. The first reads only names, to learn which families and folders are
 // large. The second counts, so the totals agree with each other even if files come and go
-// meanwhile. Rarely, both have to be made again: if the account changed, or files from the future
-// crowded a list.
+// meanwhile. Rarely, both have to be made again: if the account changed, or files that aren't dated
+// in the past crowded a list.
+import time
 import ./ages { Vantage }
 import ./census { Census, Counts, has_family, is_large_among, is_main_among, is_same_mix }
 import ./past { is_large }
@@ -17,6 +18,7 @@ pub const usual_rarity = 5000
 pub type Mismatch = account_changed | read_failed
 
 pub data Survey {
+  as_of: time.Date?,  // the day from whose end the ages were measured
   counts: Counts,
   hard_linked: Int,
   omissions: Omissions,
@@ -38,7 +40,8 @@ fn Survey.allow_for(edit self, earlier: Omissions) {
   if @omissions.unreadable.count == 0 { @omissions.unreadable = earlier.unreadable }
 }
 
-pub fn run(top: Path, rarity: Size = usual_rarity) -> Survey {
+// With `as_of`, a file from a later day isn't taken to be dated in the past.
+pub fn run(top: Path, rarity: Size = usual_rarity, as_of: time.Date? = none) -> Survey {
   require rarity >= 1
 
   // A family that's large in both walks is found, in whatever order they meet its files.
@@ -78,47 +81,53 @@ pub fn run(top: Path, rarity: Size = usual_rarity) -> Survey {
     shortlisted.size < 2 * rarity and folders.size < 1000
   }
 
-  found = attempt(top, rarity)
+  found = attempt(top, rarity, as_of)
   if found.mismatch is none { return found }
 
   // Most changes happen once, and a family that was only cleaned up needs no warning.
-  var again = attempt(top, rarity)
+  var again = attempt(top, rarity, as_of)
   again.allow_for(found.omissions)
   again
 }
 
-fn attempt(top: Path, rarity: Size) -> Survey {
+fn attempt(top: Path, rarity: Size, as_of: time.Date?) -> Survey {
   require rarity >= 1
   claim if succeeds and result.omissions.unreadable.count == 0 {
     every walk.walk returned omissions { omissions.unreadable.count == 0 }
   }
 
-  (likely, folders, unlisted) = shortlists(top, :names, rarity)
-  var found = count(top, likely.keys(), folders.keys(), rarity, likely, unlisted)
+  (likely, folders, unlisted) = shortlists(top, :names, rarity, as_of)
+  var found = count(top, likely.keys(), folders.keys(), rarity, as_of, likely, unlisted)
   found.allow_for(unlisted)
   dated_count = found.counts.past.count
   if not is_large(likely.rounds, dated_count, rarity) and not folders.may_miss_place(dated_count) {
     return found
   }
 
-  // Names don't show which files are dated in the future. There were enough of those to crowd out
-  // a family or a place that's large among the rest, and missing it would change the growth.
-  (dated, dated_folders, unlisted_again) = shortlists(top, :dates, rarity)
+  // Names don't show which files are dated in the future, or after `as_of`. There were enough of
+  // those to crowd out a family or a place that's large among the rest, and missing it would change
+  // the growth.
+  (dated, dated_folders, unlisted_again) = shortlists(top, :dates, rarity, as_of)
   var recounted =
-    count(top, likely.keys() + dated.keys(), dated_folders.keys(), rarity, likely, unlisted)
+    count(top, likely.keys() + dated.keys(), dated_folders.keys(), rarity, as_of, likely, unlisted)
   recounted.allow_for(found.omissions)
   recounted.allow_for(unlisted_again)
   recounted
 }
 
 // If it reads dates, it leaves out the files that aren't dated in the past.
-fn shortlists(top: Path, detail: Detail, rarity: Size) -> (Shortlist, Candidates, Omissions) {
+fn shortlists(
+  top: Path,
+  detail: Detail,
+  rarity: Size,
+  as_of: time.Date?,
+) -> (Shortlist, Candidates, Omissions) {
   require rarity >= 1
   claim if succeeds { result.0.capacity == rarity - 1 }
 
   var shortlist = Shortlist.new(rarity - 1), folders = Candidates.new()
   omissions = walk.walk(top, detail, (trail, files) => {
-    vantage = Vantage { now: Clock.now() }
+    vantage = Vantage(Clock.now(), as_of)
     folder = Shape.of_folder(trail)
     var offered: Size = 0
     for file in files {
@@ -140,6 +149,7 @@ fn count(
   shortlisted: [Key],
   folders: [Key],
   rarity: Size,
+  as_of: time.Date?,
   likely: Shortlist,
   unlisted: Omissions,
 ) -> Survey {
@@ -174,7 +184,7 @@ fn count(
     invariant census.unexpected.capacity == likely.capacity
 
     // The clock is read after the dates, so a file made during the survey isn't in the future.
-    vantage = Vantage { now: Clock.now() }
+    vantage = Vantage(Clock.now(), as_of)
     folder = Shape.of_folder(trail)
     pile = census.enter(folder)
     for file in files {
@@ -196,6 +206,7 @@ fn count(
   }
 
   Survey {
+    as_of,
     counts: census.finish(rarity),
     hard_linked,
     omissions,

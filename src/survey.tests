@@ -1,6 +1,7 @@
 import file_details
 import io
 import system { FakeDisk }
+import time
 import ./ages { day }
 import ./forecast { Gain }
 import ./summary
@@ -84,8 +85,8 @@ test "whichever call fails, a survey that says it's complete has seen and dated 
 
 fn make(name: Str, age: Duration) {
   Fs.files["top/{name}"] = []
-  time = system.FileTime.of(Clock.now() - age)
-  file_details.set_times("top/{name}", time, time)
+  file_time = system.FileTime.of(Clock.now() - age)
+  file_details.set_times("top/{name}", file_time, file_time)
 }
 
 // No two of these names are in one family.
@@ -105,6 +106,19 @@ test "a flood of names from the future doesn't crowd out a family that's growing
   expect summed.rows.map(row => (row.template.utf8_lossy(), row.tally.count(), row.growth.finding))
     == [("job<n>", 12, :taking_over)]
   expect summed.seen == 75
+}
+
+test "nor does one from after the day that's judged" {
+  (before, after) = each((0, 60), (30, 30), (60, 0))
+  make_lone_files(0, before, day)
+  for number in 0..12 { make("job{number}", day * (30 + number)) }
+  make_lone_files(before, after, day)
+  make_lone_files(100, 3, day * 400)
+  found = run("top", rarity: 2, as_of: time.date(Clock.now() - day * 30))
+  summed = summary.summarize(found.counts, top: 10)
+  expect summed.rows.map(row => (row.template.utf8_lossy(), row.tally.count(), row.growth.finding))
+    == [("job<n>", 12, :taking_over)]
+  expect summed.seen == 75 and summed.leftover.ages.later == 60
 }
 
 type Dated { batch: Batch, newest: Newest }
