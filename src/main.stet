@@ -1,5 +1,6 @@
 import cli
 import io
+import time
 import ./report
 import ./survey
 
@@ -16,10 +17,11 @@ data Options {
   folder: cli.File,    // the account's top folder
   limit: Positive?,    // say how long a limit of N files would last
   top: Positive = 10,  // list the N largest families
+  as_of: time.Date?,   // judge the account as of the day that it filled, such as 2026-12-15
 }
 
 Options is cli.Cli {
-  folder as "FOLDER", limit as "-l --limit N", top as "-n --top N"
+  folder as "FOLDER", limit as "-l --limit N", top as "-n --top N", as_of as "--as-of DATE"
 }
 
 fn main() -> u8 {
@@ -29,7 +31,10 @@ fn main() -> u8 {
   }
 
   options = cli.read<Options>("filefactory") catch e { return cli.report(e) }
-  found = survey.run(options.folder.path()) catch e { return io.report(2, "filefactory: {e}") }
+  found = survey.run(options.folder.path(), as_of: options.as_of) catch e {
+    return io.report(2, "filefactory: {e}")
+  }
+
   text = report.text(found, options.top, options.limit)
   io.with_stdout(add => add(text)) catch e {
     return io.report(3, "filefactory: the report was lost: {e}")

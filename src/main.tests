@@ -15,8 +15,8 @@ fn make(name: Str, age: Duration) {
   write_file("home/{name}", "")
   main_host().run_function(() => {
     home: Path = "home"
-    time = system.FileTime.of(Clock.now() - age)
-    file_details.set_times(home.inside(name) else panic("it's inside"), time, time)
+    file_time = system.FileTime.of(Clock.now() - age)
+    file_details.set_times(home.inside(name) else panic("it's inside"), file_time, file_time)
   })
 }
 
@@ -106,6 +106,60 @@ test "a file from the future that completes a family leaves the growth as it was
     output = run_command("home").stdout
     expect output.contains("The account gains 9 files in four weeks.\n")
     expect output.contains("10  50.0%  job<n>.log\n           not judged: few of its files have")
+  })
+}
+
+test "as of the day that it filled, a factory that has been blocked since is growing"
+    with scenarios {
+  with_tool(() => {
+    noon = Clock.now().round_down(day) - day * 21 + 12h
+    for days in 0..60 { make("mail-{days}.eml", Clock.now() - noon + day * days) }
+    make("mail-60.eml", day)
+    make("index.php", day * 400)
+    expect run_command("home").stdout.starts_with("61  98.4%  mail-<n>.eml\n")
+
+    date = time.date(noon)
+    result = run_command("home --limit 100 --as-of {date}")
+    expect result.exit_code == 0
+    expect result.stdout.lines().first_items(5) == [
+      "Judged as of {date}.",
+      "",
+      "61  98.4%  mail-<n>.eml",
+      "           growing unchecked, by 1 file a day: old files stay while new ones arrive",
+      "           newest 12 hours old, oldest 59 days, 1 dated after {date}",
+    ]
+    expect result.stdout.ends_with("a day.\nA limit of 100 files would fill in 38 days.\n")
+  })
+}
+
+test "as of a day that's still to come, files from the future add nothing to the pace"
+    with scenarios {
+  with_tool(() => {
+    make("index.php", day * 400)
+    for days in 1..=20 { make("job{days}.log", -day * days) }
+    date = time.date(Clock.now() + day * 15)
+    output = run_command("home --as-of {date}").stdout
+    expect output.contains("usable date\n           5 dated after {date}, 15 dated in the future\n")
+    expect output.ends_with(
+      "The account doesn't seem to be growing.\n"
+        + "To see how long a higher limit would last, add --limit N.\n"
+    )
+  })
+}
+
+test "it refuses a day that's in another form, or isn't on the calendar" with scenarios {
+  with_tool(() => {
+    for date in [
+      "2026-02-30", "15/12/2026", "2026-12-5", "2026-02-29", "2026-13-01", "20261215", "20802",
+      "26-12-15", "+2026-12-15", "2026-12-15T12:00:00Z", "2026-12-15x", "",
+    ] {
+      result = run_command("home --as-of={date}")
+      expect result.exit_code == 2 and result.stdout == "" and result.stderr.contains("--as-of")
+    }
+
+    for date in ["2024-02-29", "0000-01-01", "9999-12-31"] {
+      expect run_command("home --as-of {date}").stdout.starts_with("Judged as of {date}.\n\n")
+    }
   })
 }
 

@@ -1,4 +1,5 @@
 // Lays out the report.
+import time
 import ./breakdown { Breakdown, Entry }
 import ./forecast { Filling, Gain }
 import ./growth { Growth, pace_days }
@@ -13,31 +14,44 @@ const max_century_days = 36_525
 
 pub fn text(found: Survey, top: Int, limit: Int?) -> Text {
   summed = summary.summarize(found.counts, top)
-  sections = [families(summed), places(summed), caveats(found), outlook(summed, limit)]
+  sections = [
+    preface(found.as_of),
+    families(summed, found.as_of),
+    places(summed, found.as_of),
+    caveats(found),
+    outlook(summed, limit),
+  ]
   sections.filter(lines => not lines.is_empty()).map(lines => lines.join("\n") + "\n").join("\n")
 }
 
-fn families(summed: Summary) -> List<Text> {
+fn preface(as_of: time.Date?) -> List<Text> {
+  date = as_of else return []
+  ["Judged as of {date}."]
+}
+
+fn families(summed: Summary, as_of: time.Date?) -> List<Text> {
   var lines = List<Text>()
   for row in summed.rows {
-    lines.append(block(summed.seen, escaped(row.template), row.tally, [judgment(row.growth)]))
+    lines.append(
+      block(summed.seen, escaped(row.template), row.tally, [judgment(row.growth)], as_of)
+    )
   }
 
-  lines.append(rest_block(summed.seen, "leftover", summed.leftover, summed.leftover_gain))
+  lines.append(rest_block(summed.seen, "leftover", summed.leftover, summed.leftover_gain, as_of))
   lines.push(heading(summed.seen, summed.seen, "files seen, counting folders and links"))
   lines
 }
 
-fn places(summed: Summary) -> List<Text> {
+fn places(summed: Summary, as_of: time.Date?) -> List<Text> {
   Breakdown { entries, elsewhere, elsewhere_gain } = summed.breakdown
   if entries.is_empty() { return [] }
 
   var lines: List<Text> = ["Where the leftover is:", ""]
   for entry in entries {
-    lines.append(block(summed.seen, escaped(entry.template), entry.tally, contents(entry)))
+    lines.append(block(summed.seen, escaped(entry.template), entry.tally, contents(entry), as_of))
   }
 
-  lines.append(rest_block(summed.seen, "elsewhere", elsewhere, elsewhere_gain))
+  lines.append(rest_block(summed.seen, "elsewhere", elsewhere, elsewhere_gain, as_of))
   _ = lines.pop()  // Sections already have a blank line between them.
   lines
 }
@@ -64,20 +78,20 @@ fn heading(seen: Int, count: Int, title: Str) -> Text {
   "{count.with_commas().pad_start(width)} {wording.share(count, seen).pad_start(6)}  {title}"
 }
 
-fn block(seen: Int, title: Str, tally: Tally, judgments: [Text]) -> List<Text> {
+fn block(seen: Int, title: Str, tally: Tally, judgments: [Text], as_of: time.Date?) -> List<Text> {
   var lines: List<Text> = [heading(seen, tally.count(), title)]
   if tally.count() > 0 {
     indent = " ".repeat(heading(seen, 0, "").size)
     for line in judgments { lines.push(indent + line) }
-    lines.push(indent + dates(tally))
+    lines.push(indent + dates(tally, as_of))
     for path in tally.sample_paths() { lines.push("{indent}e.g. {escaped(path)}") }
   }
 
   lines + [""]
 }
 
-fn rest_block(seen: Int, title: Str, tally: Tally, gain: Gain) -> List<Text> {
-  block(seen, title, tally, ["smaller families and lone files{gaining(gain)}"])
+fn rest_block(seen: Int, title: Str, tally: Tally, gain: Gain, as_of: time.Date?) -> List<Text> {
+  block(seen, title, tally, ["smaller families and lone files{gaining(gain)}"], as_of)
 }
 
 fn judgment(judged: Growth) -> Text {
@@ -90,10 +104,14 @@ fn gaining(gain: Gain) -> Text {
   if gain.expected > 0 { ", gaining {wording.pace(gain.expected)}" } else { "" }
 }
 
-fn dates(tally: Tally) -> Text {
+fn dates(tally: Tally, as_of: time.Date?) -> Text {
   var facts = List<Text>()
   if tally.ages.past.span is some(span) {
     facts.push("newest {wording.age(span.newest)} old, oldest {wording.age(span.oldest)}")
+  }
+
+  if as_of is some(date) and tally.ages.later > 0 {
+    facts.push("{tally.ages.later.with_commas()} dated after {date}")
   }
 
   if tally.ages.future > 0 {

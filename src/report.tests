@@ -1,3 +1,4 @@
+import clock { FakeClock }
 import file_details
 import system { FakeDisk }
 import ./ages { day }
@@ -28,8 +29,8 @@ fn make(batches: [Batch]) -> List<Int> {
       days = batch.newest + number * batch.step
       name = "{batch.prefix.name}-{made.size}"
       Fs.files["top/{name}"] = []
-      time = system.FileTime.of(Clock.now() - day * days)
-      file_details.set_times("top/{name}", time, time)
+      file_time = system.FileTime.of(Clock.now() - day * days)
+      file_details.set_times("top/{name}", file_time, file_time)
       made.push(days)
     }
   }
@@ -156,9 +157,9 @@ fn make_file(path: Str, days: Int) {
 }
 
 fn set_age(path: Str, days: Int) {
-  time = system.FileTime.of(Clock.now() - day * days - 1h)
+  file_time = system.FileTime.of(Clock.now() - day * days - 1h)
   top: Path = "top"
-  file_details.set_times(top.inside(path) else panic("it's inside"), time, time)
+  file_details.set_times(top.inside(path) else panic("it's inside"), file_time, file_time)
 }
 
 // No two numbers give names of one family.
@@ -212,4 +213,48 @@ test "an entry leaves out the lone files if it has none, and their verdict if th
 test "a place's path can't forge a line" {
   for number in 0..100 { make_file("notes\n\\/{worded(number)}", 400) }
   expect section(top: 10)[2] == `100  99.0%  notes\x0a\\/`
+}
+
+test "a place's entry and the leftover note their files from later days too" {
+  for number in 0..103 {
+    make_file("cache/{worded(number)}", if number < 100 { 30 } else { 2 })
+  }
+
+  make_file("readme", 2)
+  set_age("cache", 400)
+  date = time.date(Clock.now() - day * 10)
+  notes = text(survey.run("top", as_of: date), 10, none)
+    .lines()
+    .filter_map(line => line.cut_text(" days, ").1)
+  expect notes == ["4 dated after {date}", "3 dated after {date}", "1 dated after {date}"]
+}
+
+type DaysLater = Int where 0 <= it <= 400
+
+test "with no later files, the report is the one that the end of that day would have had" (
+  batches: Batches,
+  burst: Burst,
+  top: Top,
+  room: Room,
+  days: DaysLater,
+) with Clock = FakeClock { frozen: true } {
+  date = time.date(Clock.now())
+  Clock.ms = (date.start_of_day() + day).ms()
+  dated = (batches + burst.batches()).map(batch => Batch { ..batch, newest: max(batch.newest, 1) })
+  limit = make(dated).size + room
+  on_the_day = text(survey.run("top"), top, limit)
+
+  Clock.ms += (day * days).ms()
+  expect text(survey.run("top", as_of: date), top, limit) == "Judged as of {date}.\n\n{on_the_day}"
+}
+
+test "no day changes the number of files seen" (
+  batches: Batches,
+  days: Newest,
+  any_day: time.Date,
+) {
+  files = make(batches).size
+  for date in [time.date(Clock.now() - day * days), any_day] {
+    expect text(survey.run("top", as_of: date), 10, none).contains("\n{files} 100.0%  files seen")
+  }
 }
