@@ -124,6 +124,7 @@ fn shortlists(
 ) -> (Shortlist, Candidates, Omissions) {
   require rarity >= 1
   claim if succeeds { result.0.capacity == rarity - 1 }
+  claim if succeeds { every walk.walk returned omissions { omissions == result.2 } }
 
   var shortlist = Shortlist.new(rarity - 1), folders = Candidates.new()
   omissions = walk.walk(top, detail, (trail, files) => {
@@ -154,6 +155,14 @@ fn count(
   unlisted: Omissions,
 ) -> Survey {
   claim if succeeds { result.first_met == likely.offered }
+  claim if succeeds { every walk.walk returned omissions { omissions == result.omissions } }
+
+  // Each file is counted as of the day that was asked for, which is the one that's reported.
+  claim if succeeds { result.as_of == as_of }
+  claim before Census.add(_, _, _, vantage) {
+    vantage.day_end == as_of.map(date => date.start_of_day() + 24h)
+  }
+
   claim if succeeds and result.mismatch is none and rarity == 5000 and likely.capacity == 4999 {
     every key: Key {
       if is_main_among(result.counts.counted, key, result.counts.seen)
