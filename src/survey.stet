@@ -124,7 +124,9 @@ fn shortlists(
 ) -> (Shortlist, Candidates, Omissions) {
   require rarity >= 1
   claim if succeeds { result.0.capacity == rarity - 1 }
-  claim if succeeds { every walk.walk returned omissions { omissions == result.2 } }
+  claim if succeeds {
+    every walk.walk returned omissions { omissions == result.2 }
+  }
 
   var shortlist = Shortlist.new(rarity - 1), folders = Candidates.new()
   omissions = walk.walk(top, detail, (trail, files) => {
@@ -155,7 +157,9 @@ fn count(
   unlisted: Omissions,
 ) -> Survey {
   claim if succeeds { result.first_met == likely.offered }
-  claim if succeeds { every walk.walk returned omissions { omissions == result.omissions } }
+  claim if succeeds {
+    every walk.walk returned omissions { omissions == result.omissions }
+  }
 
   // Each file is counted as of the day that was asked for, which is the one that's reported.
   claim if succeeds { result.as_of == as_of }
