@@ -1,0 +1,103 @@
+#!/bin/sh
+# Checks the first forecast for accounts whose files don't come evenly under one name, at their real
+# size.
+set -eu
+
+# fill PATTERN EACH NEWEST OLDEST [STEP] makes EACH files at every STEPth age from NEWEST to OLDEST
+# days, and a tenth. In PATTERN, {words} differs for each file and {album} for each day, and neither
+# forms a family. {number} is a counter, {photo} is one that starts each day at 1000, and {hex} is
+# 32 random hex digits.
+fill() {
+  python3 - "$@" <<'PYTHON'
+import os, sys, time
+pattern = sys.argv[1]
+each, newest, oldest, step = map(int, (sys.argv[2:] + [1])[:4])
+words = "red lamp kitchen table garden window blue chair river stone".split()
+worded = lambda number: "-".join(words[int(digit)] for digit in f"{number:04}")
+now = time.time()
+for days in range(newest, oldest + 1, step):
+    for at in range(each):
+        number = (days - newest) * each + at
+        path = pattern.format(
+            words=worded(number), album=worded(days), number=number, photo=1000 + at,
+            hex=os.urandom(16).hex())
+        os.makedirs(os.path.dirname(path), exist_ok=True)
+        os.mknod(path)
+        date = now - (days + 0.1) * 86400
+        os.utime(path, (date, date))
+PYTHON
+}
+
+# survey FOLDER OPTIONS makes each folder as old as the oldest file below it first.
+survey() {
+  python3 - "$1" <<'PYTHON'
+import os, sys
+for folder, subfolders, files in os.walk(sys.argv[1], topdown=False):
+    date = min(os.stat(f"{folder}/{name}").st_mtime for name in subfolders + files)
+    os.utime(folder, (date, date))
+PYTHON
+  "$PROGRAM" "$@" > out
+}
+
+fail() { echo "expected $1 in: $(cat out)"; exit 1; }
+
+expect_text() { grep -qF -- "$1" out || fail "'$1'"; }
+
+# expect_forecast GAIN DAYS gives the account's gain a day, and the first forecast.
+expect_forecast() {
+  expect_text "The account gains $1 files a day."
+  grep -q "^A limit of .* files would fill in $2 days.\$" out || fail "$2 days"
+}
+
+# expect_gain_in FOLDER GAIN looks for GAIN files a day among the families and entries below FOLDER.
+expect_gain_in() {
+  awk -v folder="$1" -v least="$2" '
+    $2 ~ /%$/ { is_below = index($3, folder) == 1 }
+    is_below && match($0, /(by|gaining) [0-9]+ files a day/) {
+      split(substr($0, RSTART), words, " ")
+      gain += words[2]
+    }
+    END { exit gain < least }
+  ' out || fail "$2 files a day in $1"
+}
+
+# Ten pictures a day, each with ten thumbnails.
+fill 'shop/uploads/{words}.jpg' 10 0 99
+for width in $(seq 100 100 1000); do fill "shop/uploads/{words}-${width}x300.jpg" 10 0 99; done
+for top in 10 1; do
+  survey shop --limit 20000 --top $top
+  expect_text '11,001 100.0%  files seen'
+  expect_forecast 110 81
+  expect_gain_in uploads/ 99
+done
+
+# One new album a day.
+fill 'large/albums/{album}/IMG_{photo}.jpg' 100 0 199
+survey large --limit 50000
+expect_text '20,201 100.0%  files seen'
+expect_forecast 101 295
+expect_gain_in albums/ 91
+fill 'small/albums/{album}/IMG_{photo}.jpg' 15 0 199
+survey small --limit 50000
+expect_forecast 16 2,924
+
+# Albums that stopped long ago add nothing, and nor does one more.
+fill 'stopped/albums/{album}/IMG_{photo}.jpg' 100 60 259
+survey stopped --limit 50000
+expect_text "A limit of 50,000 files wouldn't fill."
+fill 'stopped/albums/{album}/IMG_{photo}.jpg' 100 3 3
+survey stopped --limit 50000
+expect_text 'The account gains 1 file in four weeks.'
+
+# Nor do a lone album and a small cache, beside an old site. Only their three folders count.
+fill 'quiet/site/page{number}.php' 20000 400 400
+fill 'quiet/albums/{album}/IMG_{photo}.jpg' 100 3 3
+fill 'quiet/tmp/sess_{hex}' 500 0 0
+python3 -c '
+import os, time
+for at, entry in enumerate(os.scandir("quiet/tmp")):
+    os.utime(entry, (time.time() - at * 86400 / 500,) * 2)
+'
+survey quiet --limit 50000
+grep -A1 -F 'tmp/sess_<hex>' out | grep -q ' steady: ' || fail 'steady sessions'
+expect_text 'The account gains 3 files in four weeks.'
