@@ -15,6 +15,7 @@
 9. `--as-of` never changes the number of files seen.
 10. If nothing in the account is dated after the day of `--as-of`, or in the future, the verdicts and forecasts are those that a survey at the end of that day would have given.
 11. A file dated after the day of `--as-of` is counted, but has no part in any age, verdict, pace or choice of places.
+12. No file's gain is counted twice.
 
 ## Other rules
 **Counting**
@@ -57,6 +58,11 @@
 - The pace is that of the four weeks up to the family's newest file. If its last days brought at least 20 files, and over twice as many as any such stretch before, the pace is theirs. No stretch is shorter than a day, and a day that has begun counts as a whole one.
 - A burst from the last 14 days is taken to be still going, since the full account may be all that stopped it. One that's no more than twice an earlier burst is taken for a periodic job, and is spread over the four weeks.
 - A family that has been silent for 14 days, and isn't abandoned, has just the files of those four weeks as its pace. They're spread over the silence, if that's longer.
+
+**Series of batches**
+- A batch is a judged family whose files came within a day, and that has been quiet for longer than that took.
+- From the deepest folders up to the top one, the remaining batches below a folder that share an extension are a series if they came on at least 4 of the last 128 days. A batch that's over ten times as large as any other of them is left out. They aren't a series if the earlier ones would have been called abandoned on the day of the latest.
+- A series is judged as if it were one family, and counts as one toward half of the account. Its batches are still listed as families. Those from the four weeks up to its newest take its verdict, and share its pace by their numbers of files. The older ones are abandoned.
 
 **Judging as of a day**
 - With `--as-of DATE`, ages are measured from the midnight in UTC that ends that day. A file that's dated at that very midnight is dated after DATE. In the other rules, "dated in the past" then means neither after DATE nor in the future.

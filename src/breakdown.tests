@@ -1,5 +1,5 @@
 // Compares the survey of a drawn account with a slow model, which keeps every file and follows the
-// rules for places word for word. It shares only the verdict on a given set of ages.
+// rules for places and series word for word. It shares only the verdict on a given set of ages.
 import clock { FakeClock }
 import file_details
 import io
@@ -33,14 +33,18 @@ table Naming | family_size: Int {
   worded     | 1
 }
 
-table Dating | newest: Int | days: Int {
-  weekly     | 0           | 7
-  young      | 0           | 20
-  piling     | 0           | 60
-  borderline | 34          | 2
-  ancient    | 400         | 1
-  skewed     | -3          | 6
-  future     | -365        | 1
+// A batch's files take turns at `days` days, `together` at a time and `step` days apart.
+table Dating | newest: Int | days: Int | together: Int | step: Int {
+  weekly     | 0           | 7         | 1             | 1
+  young      | 0           | 20        | 1             | 1
+  piling     | 0           | 60        | 1             | 1
+  borderline | 34          | 2         | 1             | 1
+  ancient    | 400         | 1         | 1             | 1
+  skewed     | -3          | 6         | 1             | 1
+  future     | -365        | 1         | 1             | 1
+  bunched    | -1          | 10        | 12            | 1
+  spaced     | 2           | 10        | 12            | 6
+  lapsed     | 50          | 10        | 12            | 1
 }
 
 table Amount | files: Int {
@@ -74,7 +78,7 @@ fn make(batches: [Batch], origin: Moment) -> List<File> {
       name = "{naming.name}{"_".repeat(series % 30)}-{"_".repeat(series / 30)}."
       path = "{spot.paths[number % spot.paths.size]}{name}{files.size}"
       Fs.files["top/{path}"] = []
-      days = dating.newest + number % dating.days
+      days = dating.newest + number / dating.together % dating.days * dating.step
       files.push(File { path, folder: spot.template, kind: spot.template + name, days })
     }
   }
@@ -157,6 +161,53 @@ fn Model.verdict(self, files: History, others: [History]) -> Growth {
   growth.judge(files, @dated.size, if is_flood { companions - files.count } else { 0 })
 }
 
+// Each series is given by the kinds of its batches, the smallest first. All have one extension.
+fn Model.series(self) -> List<List<Text>> {
+  batches = Map.of(@dated_sizes.keys(), kind => (kind, @dated.filter(file => file.kind == kind)))
+  var left = batches.keys()
+    .filter(
+      kind => @is_judged(kind) and batches[kind].all(file => file.days == batches[kind][0].days)
+    )
+    .sorted_by(kind => (batches[kind].size, kind[..]))
+  var found = List<List<Text>>()
+  for spot in Spot.all {
+    var kinds = left.filter(kind => kind.starts_with(spot.template))
+    if kinds is [.., second, largest] and batches[largest].size > 10 * batches[second].size {
+      _ = kinds.pop()
+    }
+
+    files = @dated.filter(file => kinds.has(file.kind))
+    days = Set.of(files.map(file => file.days).filter(age => age < 128)).keys().sorted()
+    if days.size < 4 { continue }
+
+    // These are the earlier batches, as they looked on the day of the latest.
+    earlier = files.filter(file => file.days > days[0] and file.days < 128)
+    then = history_of(earlier.map(file => File { ..file, days: file.days - days[0] }))
+    if growth.judge(then, @dated.size).finding is :silent { continue }
+
+    left.retain(kind => not kinds.has(kind))
+    found.push(kinds)
+  }
+
+  found
+}
+
+fn Model.shares(self, kinds: [Text], whole: Growth) -> List<(Text, Growth)> {
+  files = @dated.filter(file => kinds.has(file.kind))
+  newest = files.map(file => file.days).min() else panic("a series has files")
+  var unshared = files.filter(file => file.days < min(newest + 28, 128)), pace = whole.pace
+  var shares = List<(Text, Growth)>()
+  for kind in kinds {
+    count = unshared.count(file => file.kind == kind)
+    share = if count == 0 { 0 } else { pace * count / unshared.size }
+    shares.push((kind, Growth { ..whole, pace: share }))
+    unshared.retain(file => file.kind != kind)
+    pace -= share
+  }
+
+  shares
+}
+
 data Verdicts { families: Map<Text, Growth>, places: Map<Text, Growth>, pool: Growth }
 
 fn Model.verdicts(self) -> Verdicts {
@@ -181,12 +232,17 @@ fn Model.verdicts(self) -> Verdicts {
     }
   }
 
+  all_series = @series()
+  wholes = all_series.map(kinds => history_of(@dated.filter(file => kinds.has(file.kind))))
+  others = families.values() + wholes
+  var judged = Map.of(families.keys(), kind => (kind, @verdict(families[kind], others)))
+  for at, kinds in all_series {
+    for (kind, share) in @shares(kinds, @verdict(wholes[at], others)) { judged[kind] = share }
+  }
+
   Verdicts {
-    families: Map.of(families.keys(), kind => (kind, @verdict(families[kind], families.values()))),
-    places: Map.of(
-      alone.keys(),
-      place => (place, @verdict(alone[place], families.values() + alone.values())),
-    ),
+    families: judged,
+    places: Map.of(alone.keys(), place => (place, @verdict(alone[place], others + alone.values()))),
     pool: growth.judge(history_of(pool), @dated.size),
   }
 }
@@ -241,6 +297,22 @@ test "the places, their entries and the growth are those of a slow model" (
   files = make(batches, Clock.now())
   summed = summary.summarize(survey.run("top", rarity).counts, top)
   expect_same(summed, Model.new(files, rarity, Clock.now()))
+}
+
+type Serial = Dating where it.together > 1
+type Serials = List<(Spot, Serial, Amount)> where 1 <= it.size <= 4
+type FewBatches = List<Batch> where it.size <= 3
+
+test "so are they where batches come under new names" (
+  serials: Serials,
+  others: FewBatches,
+  top: Top,
+) {
+  set_time_limit(120s)
+  dozens = serials.map(((spot, dating, amount)) => Batch { spot, naming: :dozen, dating, amount })
+  files = make(dozens + others, Clock.now())
+  summed = summary.summarize(survey.run("top").counts, top)
+  expect_same(summed, Model.new(files, 5000, Clock.now()))
 }
 
 type DaysAgo = Int where -5 <= it <= 40  // a negative number is a day that's still to come

@@ -8,8 +8,8 @@ import ./tally { Tally }
 
 pub data Family { template: Template, tally: Tally }
 
-fn Family.group(self) -> Group {
-  Group { folder: @template.folder_key(), history: @tally.ages.past }
+pub fn Family.group(self) -> Group {
+  Group { folder: @template.folder_key(), history: @tally.ages.past, key: @template.key() }
 }
 
 // How many of the files with these keys are in the family of `key`.

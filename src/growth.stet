@@ -21,6 +21,8 @@ pub table Finding | verdict: Verdict | accumulates: Bool | text: Str {
   piling_up       | :growing         | true              | "old files stay while new ones arrive"
   speeding_up     | :growing         | true              | "it's young, and speeding up"
   taking_over     | :growing         | true              | "it's young, and already most of the account"
+  series_grows    | :growing         | true              | "it's one of a series of batches that stay"
+  series_trickles | :steady          | true              | "it's one of a series of batches that gains under 5% a year"
   trickling       | :steady          | true              | "it gains under 5% a year"
   turning_over    | :steady          | false             | "it has no old files, so they seem to be cleaned up"
   one_burst       | :steady          | false             | "it came in one burst, and has been quiet since"
@@ -31,13 +33,18 @@ pub table Finding | verdict: Verdict | accumulates: Bool | text: Str {
 
 pub data Growth { finding: Finding, pace: Size = 0 }
 
-// Whether a family may be part of a flood that has only just begun. One that came within a day, and
-// has been quiet for longer than that took, is more likely to have been copied in.
+// Whether the files came within a day, and have been quiet for longer than that took.
+pub fn is_batch(history: History) -> Bool {
+  history.span is some(span) and span.oldest - span.newest < min(span.newest, day)
+}
+
+// Whether a family may be part of a flood that has only just begun. A batch is more likely to have
+// been copied in.
 pub fn may_be_new_flood(history: History) -> Bool {
   history.span is some(span)
     and span.newest < day * min_abandoned_days
     and span.oldest < day * max_kept_days
-    and span.oldest - span.newest >= min(span.newest, day)
+    and not is_batch(history)
 }
 
 // `account_size` is the number of files in the whole account that are dated in the past, and
@@ -73,9 +80,9 @@ pub fn judge(history: History, account_size: Int, companions: Int = 0) -> Growth
 
   // Time is counted back from the newest file, since a full account stops its factories too.
   days = history.by_day[min(newest_day, history_days)..]
-  is_silent = newest_day >= min_abandoned_days
-  if is_silent and newest_day > 2 * longest_pause(days) { return Growth { finding: :silent } }
+  if has_stopped(newest_day, days) { return Growth { finding: :silent } }
 
+  is_silent = newest_day >= min_abandoned_days
   pace = if is_silent { silent_pace(days, newest_day) } else { pace_of(days) }
   active_days = oldest_day - newest_day
   finding: Finding = if oldest_day >= max_kept_days {
@@ -91,6 +98,11 @@ pub fn judge(history: History, account_size: Int, companions: Int = 0) -> Growth
   }
 
   Growth { finding, pace }
+}
+
+// Whether the files of `days` have stopped coming, if there were none for `silent_days` after them.
+pub fn has_stopped(silent_days: Int, days: [Size]) -> Bool {
+  silent_days >= min_abandoned_days and silent_days > 2 * longest_pause(days)
 }
 
 // The most days between one day with files and the next. The wait from a few stray files to ten

@@ -3,6 +3,7 @@
 import ./ages { History }
 import ./growth { Growth }
 import ./places { Load }
+import ./series
 import ./shortlist { Key }
 
 // Fewer files than this aren't a family, however small the account is.
@@ -15,8 +16,8 @@ pub fn is_large(count: Int, total: Int, rarity: Int) -> Bool {
   count >= min_family_size and count * rarity > total
 }
 
-// The ages of some files that lie in `folder`, or below it.
-pub data Group { folder: Key, history: History }
+// The ages of some files that lie in `folder`, or below it. They have a `key` if they're a family.
+pub data Group { folder: Key, history: History, key: Key = [] }
 
 pub type Past {
   pub readonly count: Int,
@@ -25,7 +26,8 @@ pub type Past {
   pub readonly lone: List<History>,  // for each place, the files that are judged as one family
   pub readonly pool: History,  // the files that aren't judged with a family or a place
   pub readonly busiest_day: Size,  // the most files of one recent age, in the whole account
-  flood_sizes: List<Size>,  // of the families that are judged alone, and may be a new flood
+  flood_sizes: List<Size>,  // of the judged families and the series that may be a new flood
+  shares: Map<Key, Growth>,  // of the families that are batches in a series
 }
   claim @lone.size == @places.size
 
@@ -61,17 +63,31 @@ pub fn Past.of(families: [Group], piles: [Group], rarity: Int) -> Past {
     lone[at] = judged
   }
 
-  flood_sizes = families
-    .filter(
-      family => is_large(family.history.count, count, rarity)
-        and growth.may_be_new_flood(family.history)
-    )
-    .map(family => family.history.count)
+  (flood_sizes, shares) =
+    judge_series(families.filter(family => is_large(family.history.count, count, rarity)), count)
   busiest_day = busiest_day_of(families + piles)
-  Past { count, rarity, places: chosen, lone, pool, busiest_day, flood_sizes }
+  Past { count, rarity, places: chosen, lone, pool, busiest_day, flood_sizes, shares }
 }
 
 spec fn files_in(groups: [Group]) -> Int { groups.sum(group => group.history.count) }
+
+// Judges each series as one family. Returns `flood_sizes` too, since a series may be a new flood.
+fn judge_series(families: [Group], total: Int) -> (List<Size>, Map<Key, Growth>) {
+  found = series.find(families)
+  flood_sizes = flood_sizes_of(families.map(family => family.history))
+    + flood_sizes_of(found.map(each => each.history))
+  var shares = Map<Key, Growth>()
+  for each in found {
+    whole = growth.judge(each.history, total, companions(each.history, flood_sizes))
+    for at, share in each.shares(whole) { shares[each.batches[at].key] = share }
+  }
+
+  (flood_sizes, shares)
+}
+
+fn flood_sizes_of(histories: [History]) -> List<Size> {
+  histories.filter(history => growth.may_be_new_flood(history)).map(history => history.count)
+}
 
 // A family with a large share of the account is left aside, since it says where it is by itself.
 fn choose_places(families: [Group], piles: [Group], total: Int, rarity: Int) -> List<Key> {
@@ -122,20 +138,20 @@ pub fn Past.is_judged_alone(self, family: History) -> Bool {
   is_large(family.count, @count, @rarity)
 }
 
-pub fn Past.judge(self, family: History) -> Growth {
-  claim if not @is_judged_alone(family) { result.pace == 0 }
+pub fn Past.judge(self, family: Group) -> Growth {
+  claim if not @is_judged_alone(family.history) { result.pace == 0 }
 
-  if @is_judged_alone(family) {
-    return growth.judge(family, @count, companions(family, @flood_sizes))
+  history = family.history
+  if not @is_judged_alone(history) {
+    return Growth { finding: if history.count == 0 { :no_dates } else { :few_dates } }
   }
 
-  Growth { finding: if family.count == 0 { :no_dates } else { :few_dates } }
+  @shares.get(family.key) else growth.judge(history, @count, companions(history, @flood_sizes))
 }
 
 // Judges one of `lone`. The verdict is unknown if the place has too few lone files.
 pub fn Past.judge_lone(self, files: History) -> Growth {
-  floods = @lone.filter(history => growth.may_be_new_flood(history)).map(history => history.count)
-  growth.judge(files, @count, companions(files, @flood_sizes + floods))
+  growth.judge(files, @count, companions(files, @flood_sizes + flood_sizes_of(@lone)))
 }
 
 // A job that makes several files starts several families. A much larger family is taken for another

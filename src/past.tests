@@ -63,5 +63,5 @@ test "a young place counts young families and places toward half the account" {
   // A family keeps the verdict that it has without places.
   dated = Past.of([jobs], [ancient("", 599), pages], 5000)
   expect findings(dated) == [("pages/", :taking_over)]
-  expect dated.judge(jobs.history).finding == :turning_over
+  expect dated.judge(jobs).finding == :turning_over
 }

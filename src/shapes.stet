@@ -80,7 +80,7 @@ fn Slot.widen(edit self, first: [u8], text: [u8]) {
 // little harm to mistake "php8" or "xmlrpc" for one that might.
 pub type Template { first: Shape, slots: List<Slot> }
 
-pub spec fn Template.key(self) -> [u8] { @first.key }
+pub fn Template.key(self) -> [u8] { @first.key }
 
 pub fn Template.folder_key(self) -> [u8] { folder_key_of(@first.key) }
 
