@@ -101,3 +101,42 @@ for at, entry in enumerate(os.scandir("quiet/tmp")):
 survey quiet --limit 50000
 grep -A1 -F 'tmp/sess_<hex>' out | grep -q ' steady: ' || fail 'steady sessions'
 expect_text 'The account gains 3 files in four weeks.'
+
+# invoices FOLDER COUNT DATES makes COUNT invoices at noon on each of the dates.
+invoices() {
+  python3 - "$@" <<'PYTHON'
+import datetime, os, sys
+folder = f"{sys.argv[1]}/invoices"
+os.makedirs(folder, exist_ok=True)
+dates = sys.argv[3:] * int(sys.argv[2])
+for number, date in enumerate(dates, 10000 + len(os.listdir(folder))):
+    noon = datetime.datetime.fromisoformat(f"{date}T12:00:00+00:00").timestamp()
+    os.mknod(f"{folder}/invoice-{number}.pdf")
+    os.utime(f"{folder}/invoice-{number}.pdf", (noon, noon))
+PYTHON
+}
+
+# A monthly job, and one more file. This needs a clock in 2027 or later.
+invoices monthly 3000 $(seq -f 2026-%02g-01 12)
+invoices monthly 1 2026-12-29
+survey monthly --limit 50000 --as-of 2026-12-30
+expect_text '36,002 100.0%  files seen'
+expect_text 'growing unchecked, by 100 files a day'
+expect_forecast 100 139
+
+# The same job, and one more file every day. On the 28th, its last batch is in the four weeks.
+invoices daily 3000 $(seq -f 2026-%02g-01 12)
+invoices daily 1 $(seq -f '2026-01-01 + %g days' 0 364 | date -u -f - +%F)
+for day_and_pace in 28:108 29:101 30:101 31:101; do
+  survey daily --as-of "2026-12-${day_and_pace%:*}"
+  expect_text "growing unchecked, by ${day_and_pace#*:} files a day"
+done
+
+# A factory that has slowed down keeps its slower pace, and a weekly job keeps its average.
+fill 'slowed/tmp/sess_{hex}' 10 0 39
+fill 'slowed/tmp/sess_{hex}' 500 40 99
+survey slowed --limit 50000
+expect_forecast 10 1,959
+fill 'weekly/tmp/sess_{hex}' 700 0 133 7
+survey weekly --limit 50000
+expect_forecast 100 359
