@@ -78,6 +78,33 @@ test "a regular job is growing at no less than its average, on any day of its cy
   }
 }
 
+type Few = List<Days> where it.size <= 5
+
+test "a few other files don't hide a regular job, on any day of its cycle" (
+  step: Days,
+  phase: Days,
+  strays: Few,
+  has_daily_file: Bool,
+) {
+  job = Run { size: 300, newest: phase % step, oldest: 200, step }
+  daily = Run { size: Int(has_daily_file), oldest: 200 }
+  growth =
+    judged(strays.map(days => Run { size: 1, newest: days - 1, oldest: days }) + [job, daily])
+  expect growth.finding == :piling_up and 10 * growth.pace * step >= 9 * 300 * 28
+}
+
+type Week = Int where 1 <= it <= 7
+type LongAgo = Int where 28 <= it <= 127
+
+test "nor do they bring back a lone batch, or a factory's old pace" (
+  newest: LongAgo,
+  length: Days,
+  step: Week,
+) {
+  earlier = Run { size: 50, newest, oldest: newest + length, step }
+  expect judged([Run { size: 1, oldest: 200 }, earlier]).pace == 28
+}
+
 test "a level family with no old files is steady" {
   expect judged([Run { size: 50, oldest: each(1, 2, 7, 35) }])
     == Growth { finding: :turning_over, pace: 1400 }
