@@ -4,6 +4,8 @@ import ./ages { History, day, history_days, max_kept_days }
 // A pace is a number of new files in this many days. Whole weeks even out weekly rhythms.
 pub const pace_days = 28
 
+const week_days = 7
+
 const min_abandoned_days = 14
 
 // Fewer files than this may bunch together by chance.
@@ -83,7 +85,8 @@ pub fn judge(history: History, account_size: Int, companions: Int = 0) -> Growth
   if has_stopped(newest_day, days) { return Growth { finding: :silent } }
 
   is_silent = newest_day >= min_abandoned_days
-  pace = if is_silent { silent_pace(days, newest_day) } else { pace_of(days) }
+  recent_pace = if is_silent { silent_pace(days, newest_day) } else { pace_of(days) }
+  pace = max(recent_pace, periodic_pace(days, newest_day))
   active_days = oldest_day - newest_day
   finding: Finding = if oldest_day >= max_kept_days {
     if is_trickle(pace, history.count) { :trickling } else { :piling_up }
@@ -122,7 +125,58 @@ fn longest_pause(days: [Size]) -> Int {
 // A family that's waiting for its next batch has one no more often than it has now waited.
 fn silent_pace(days: [Size], silent_days: Int) -> Size {
   latest = days.first_items(pace_days).sum()
-  if silent_days <= pace_days { latest } else { (latest * pace_days).ceil_div(silent_days) }
+  if silent_days <= pace_days { latest } else { pace_over(latest, silent_days) }
+}
+
+// The four weeks end with the newest file, so a few files after a periodic job's latest run can
+// push a run out of them. This returns that job's average, or 0 if there's no such job.
+fn periodic_pace(days: [Size], silent_days: Size) -> Size {
+  claim result <= days.sum() and (result == 0 or (result - 1) * silent_days < days.sum() * 28)
+
+  var pace: Size = 0, busiest: Size = 0
+  for at, count in days {
+    invariant pace == 0 or (pace - 1) * silent_days < days.sum() * 28
+
+    least = max(min_surge_size, 10 * busiest + 1)
+    busiest = max(busiest, count)
+    if at == 0 or count < least { continue }
+
+    cycle = cycle_of(days[at..], least) else continue
+    waited = silent_days + at
+    if at > cycle + week_days or waited > 2 * cycle { continue }
+    pace = max(pace, pace_over(days[at..at + cycle].sum(), max(cycle, waited)))
+  }
+
+  min(pace, days.sum())
+}
+
+// The days from the end of one run to the end of the next, if the latest took a week at most.
+fn cycle_of(days: [Size], least: Int) -> Size? {
+  pause = try latest_pause(days, least)
+  if pause.newer < week_days { pause.older } else { none }
+}
+
+fn pace_over(files: Size, days: Size) -> Size {
+  require days > 0
+  claim (result - 1) * days < files * 28 <= result * days
+
+  (files * pace_days).ceil_div(days)
+}
+
+// The positions of the working days on either side of a pause.
+data Pause { newer: Size, older: Size } where newer < older
+
+// Finds the latest week or more between two working days, which are those with at least `least`
+// files. A weekly job has no such pause.
+fn latest_pause(days: [Size], least: Int) -> Pause? {
+  var previous: Size? = none
+  for at, count in days {
+    if count < least { continue }
+    if previous is some(newer) and at - newer > week_days { return Pause { newer, older: at } }
+    previous = at
+  }
+
+  none
 }
 
 // The pace of the last four weeks, or that of a surge at their end, which they would dilute.
@@ -131,9 +185,7 @@ fn pace_of(days: [Size]) -> Size {
 
   var pace: Size = days.first_items(pace_days).sum()
   for width in 1..min(pace_days, days.size) {
-    if is_surge(days, width) {
-      pace = max(pace, (days[..width].sum() * pace_days).ceil_div(width))
-    }
+    if is_surge(days, width) { pace = max(pace, pace_over(days[..width].sum(), width)) }
   }
 
   pace

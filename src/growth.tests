@@ -90,7 +90,10 @@ test "a few other files don't hide a regular job, on any day of its cycle" (
   daily = Run { size: Int(has_daily_file), oldest: 200 }
   growth =
     judged(strays.map(days => Run { size: 1, newest: days - 1, oldest: days }) + [job, daily])
-  expect growth.finding == :piling_up and 10 * growth.pace * step >= 9 * 300 * 28
+
+  // A job that runs at least weekly has the runs that fit in four weeks.
+  least = if step <= 7 { 300 * (28 / step) } else { 300 * 28 / step }
+  expect growth.finding == :piling_up and growth.pace >= least
 }
 
 type Week = Int where 1 <= it <= 7
@@ -103,6 +106,29 @@ test "nor do they bring back a lone batch, or a factory's old pace" (
 ) {
   earlier = Run { size: 50, newest, oldest: newest + length, step }
   expect judged([Run { size: 1, oldest: 200 }, earlier]).pace == 28
+}
+
+test "a job's run is expected until it's a week overdue, or two cycles have passed" {
+  (stray, newest, pace) = each((0, 30, 280), (0, 37, 228), (0, 38, 1), (30, 60, 140), (31, 61, 1))
+  job = Run { size: 300, newest, oldest: 200, step: 30 }
+  expect judged([Run { size: 1, newest: stray, oldest: stray + 1 }, job]).pace == pace
+}
+
+test "a run that takes several days counts whole, though some of them are in the four weeks" {
+  newest = each(24..30)
+  job = List.filled_by(5, at => Run { size: 60, newest: newest + at, oldest: 200, step: 30 })
+  expect judged(job + [Run { size: 1, oldest: 1 }]).pace == 280
+}
+
+test "one more file doesn't slow a job that runs every week or two" {
+  (step, pace) = each((7, 1201), (8, 1050), (15, 560))
+  job = Run { size: 300, newest: step - 1, oldest: 200, step }
+  expect judged([Run { size: 1, oldest: 1 }, job]).pace == pace
+}
+
+test "a monthly job that has shrunk to a tenth keeps its slower pace" {
+  expect judged([Run { size: 30, oldest: 1 }, Run { size: 300, newest: 30, oldest: 200, step: 30 }])
+    == Growth { finding: :piling_up, pace: 30 }
 }
 
 test "a level family with no old files is steady" {
