@@ -123,3 +123,20 @@ for date in 2026-02-30 15/12/2026 2026-12-5; do
   "$PROGRAM" base --as-of "$date" --limit 10000 > out 2> errors || code=$?
   [ "$code" = 2 ] && [ ! -s out ] && grep -qF -- --as-of errors || fail "a refusal of $date"
 done
+
+# A day that's still to come is refused, by the calendar in UTC. Today mustn't end meanwhile.
+while [ "$(date -u +%H%M)" = 2359 ]; do sleep 1; done
+today=$(date -u +%F)
+fill 'live/tmp/sess_{hex}' 100 60 "$(date -u -d '144 minutes ago' +%FT%T)"
+for zone in UTC Pacific/Kiritimati Pacific/Pago_Pago; do
+  for ahead in '1 day' '1 year'; do
+    date=$(date -u -d "$today + $ahead" +%F) code=0
+    TZ=$zone "$PROGRAM" live --as-of "$date" --limit 20000 > out 2> errors || code=$?
+    [ "$code" = 2 ] && [ ! -s out ] && grep -q -- "--as-of.*$today" errors ||
+      fail "a refusal of $date"
+  done
+
+  touch -d '60 days ago' live/tmp
+  TZ=$zone "$PROGRAM" live --as-of "$today" --limit 20000 > out
+  expect_ending 'A limit of 20,000 files would fill in 139 days.'
+done
