@@ -30,6 +30,17 @@ fn main() -> u8 {
     every survey.run returned found { found.is_complete() }
   }
 
+  // No report is made as of a day that hasn't begun in UTC.
+  claim before survey.run(_, _, as_of) {
+    if as_of is some(date) {
+      any Clock.now returned now { date <= time.date(now) }
+    }
+  }
+
+  claim before report.text(found, _, _) {
+    last survey.run(_, _, as_of) returned _ and found.as_of == as_of
+  }
+
   options = cli.read<Options>("filefactory") catch e { return cli.report(e) }
   found = survey.run(options.folder.path(), as_of: options.as_of) catch e {
     return io.report(2, "filefactory: {e}")

@@ -43,6 +43,7 @@ fn Survey.allow_for(edit self, earlier: Omissions) {
 // With `as_of`, a file from a later day isn't taken to be dated in the past.
 pub fn run(top: Path, rarity: Size = usual_rarity, as_of: time.Date? = none) -> Survey {
   require rarity >= 1
+  claim if succeeds { result.as_of == as_of }
 
   // A family that's large in both walks is found, in whatever order they meet its files.
   claim if succeeds {
