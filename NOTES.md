@@ -1,7 +1,7 @@
 # Notes
 
 ## Open questions
-- **What should `--as-of` do with a day that hasn't ended?** It's accepted, and ages are measured from that day's end. A survey made then would use the files that are dated between now and then, but rule 3 forbids it. So those stay "dated in the future" and feed nothing, and rule 10 gives way for them. Refusing a day after today would be the other choice.
+None.
 
 ## Rules that must always hold
 1. The families' counts and the leftover count add up exactly to the files seen.
@@ -16,6 +16,7 @@
 10. If nothing in the account is dated after the day of `--as-of`, or in the future, the verdicts and forecasts are those that a survey at the end of that day would have given.
 11. A file dated after the day of `--as-of` is counted, but has no part in any age, verdict, pace or choice of places.
 12. No file's gain is counted twice.
+13. No report is made as of a day that hasn't begun in UTC.
 
 ## Other rules
 **Counting**
@@ -70,7 +71,8 @@
 - Each file has the date that it has without the option. So a folder that's named for a day after DATE still dates what's below it, if that day has begun.
 - The report begins with `Judged as of DATE.` and an empty line. Every line of ages notes its files from later days as `dated after DATE`, even those that are also in the future.
 - The forecasts still start from all the files seen, and aren't shortened by the days since DATE.
-- A DATE that isn't written as 2026-12-15, or isn't on the calendar, is refused with exit code 2 and no report.
+- A DATE that isn't written as 2026-12-15, or isn't on the calendar, is refused with exit code 2 and no report. So is one that's after today's date in UTC, and the message then gives that date.
+- As of today, ages are measured from the coming midnight, and files that are dated between now and then are still in the future.
 
 **Places**
 - A lone file is one that's in no family. Folders whose paths share a template count as one folder, and so does all that's shown as `<more>` below one. A folder itself lies in its parent.

@@ -42,6 +42,13 @@ fn main() -> u8 {
   }
 
   options = cli.read<Options>("filefactory") catch e { return cli.report(e) }
+  today = time.date(Clock.now())
+  if options.as_of is some(date) and date > today {
+    return cli.report(
+      cli.invalid("filefactory", "--as-of can't be after today, which is {today} in UTC")
+    )
+  }
+
   found = survey.run(options.folder.path(), as_of: options.as_of) catch e {
     return io.report(2, "filefactory: {e}")
   }

@@ -3,6 +3,7 @@ import file_details
 import io
 import sim
 import system { FakeDisk, FakeEnv, FakeLog, FakeStdout }
+import tasks
 import unix
 import server/scenarios { CommandResult, main_host, run_command, start_command, write_file }
 import ./ages { day }
@@ -132,12 +133,12 @@ test "as of the day that it filled, a factory that has been blocked since is gro
   })
 }
 
-test "as of a day that's still to come, files from the future add nothing to the pace"
-    with scenarios {
+test "as of today, files from the future add nothing to the pace" with scenarios {
   with_tool(() => {
     make("index.php", day * 400)
-    for days in 1..=20 { make("job{days}.log", -day * days) }
-    date = time.date(Clock.now() + day * 15)
+    for number in 1..=15 { make("job{number}.log", -50m * number) }
+    for days in 1..=5 { make("job{100 + days}.log", -day * days) }
+    date = time.date(Clock.now())
     output = run_command("home --as-of {date}").stdout
     expect output.contains("usable date\n           5 dated after {date}, 15 dated in the future\n")
     expect output.ends_with(
@@ -157,9 +158,27 @@ test "it refuses a day that's in another form, or isn't on the calendar" with sc
       expect result.exit_code == 2 and result.stdout == "" and result.stderr.contains("--as-of")
     }
 
-    for date in ["2024-02-29", "0000-01-01", "9999-12-31"] {
+    for date in ["2024-02-29", "0000-01-01"] {
       expect run_command("home --as-of {date}").stdout.starts_with("Judged as of {date}.\n\n")
     }
+  })
+}
+
+test "it refuses a day until that day begins in UTC" with scenarios {
+  with_tool(() => {
+    midnight = Clock.now().round_down(day) + day
+    (today, tomorrow) = (time.date(Clock.now()), time.date(midnight))
+    _ = tasks.sleep(midnight - Clock.now() - 1m)
+    for date in ["{tomorrow}", "{time.date(midnight + day * 365)}", "9999-12-31"] {
+      result = run_command("home --as-of {date}")
+      expect result.exit_code == 2 and result.stdout == ""
+      expect result.stderr.starts_with(
+        "filefactory: --as-of can't be after today, which is {today} in UTC"
+      )
+    }
+
+    _ = tasks.sleep(1m)
+    expect run_command("home --as-of {tomorrow}").stdout.starts_with("Judged as of {tomorrow}.\n")
   })
 }
 
