@@ -140,3 +140,19 @@ expect_forecast 10 1,959
 fill 'weekly/tmp/sess_{hex}' 700 0 133 7
 survey weekly --limit 50000
 expect_forecast 100 359
+
+# Daily copies of a site whose files are named by words, which keep their dates.
+fill 'copied/site/{words}.php' 1000 400 400
+mkdir copied/backups
+today=$(date -u +%F)
+for days in $(seq 0 19); do
+  cp -a copied/site "copied/backups/$(date -u -d "$today - $days days" +%F)"
+  survey copied --limit 100000
+  case $((days + 1)) in
+    9) expect_forecast 1,000 89 ;;
+    10) expect_forecast 1,001 88 ;;
+    15) expect_text '16,017 100.0%  files seen'; expect_forecast 1,001 83 ;;
+    19) expect_forecast 1,001 79 ;;
+    20) expect_forecast 1,001 78 ;;
+  esac
+done
