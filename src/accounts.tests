@@ -34,7 +34,15 @@ fn worded(number: Int) -> Text {
 }
 
 // How a program names the files that it makes in one go.
-type Naming = counter | words | thumbnails | album | album_at_top | album_of_sizes | titled_album
+type Naming =
+  | counter
+  | words
+  | thumbnails
+  | album
+  | album_at_top
+  | album_of_sizes
+  | titled_album
+  | copies
 
 fn Naming.path(self, batch: Int, file: Int) -> Text {
   title = worded(batch)
@@ -46,6 +54,7 @@ fn Naming.path(self, batch: Int, file: Int) -> Text {
     :album_at_top => "{title}/IMG_{file}.jpg"
     :album_of_sizes => "albums/{title}/{if file % 2 == 0 { "full" } else { "small" }}/{file}.jpg"
     :titled_album => "albums/{title}/{title}-{file}.jpg"
+    :copies => "backups/{batch}/{worded(file)}.php"
   }
 }
 
@@ -92,6 +101,17 @@ test "files that keep coming and all stay set the pace, however they're named" (
   expect is_about(expected_gain(), size.files * 28 / rhythm.step)
 }
 
+type YoungLife = Int where 4 <= it <= 34
+
+test "so do those of a young factory that's most of the account" (
+  size: BatchSize,
+  life: YoungLife,
+) {
+  set_time_limit(120s)
+  make_batches(each(Naming.all), size.files, List.filled_by(life, days => days))
+  expect is_about(expected_gain(), size.files * 28)
+}
+
 type Stop = Int where 60 <= it <= 130
 
 test "batches that stopped long ago add nothing, however they're named" (
@@ -110,8 +130,8 @@ test "nor does a cache that's cleaned up, beside an old site" (naming: Naming, k
   set_time_limit(120s)
   for page in 0..200 + 20 * kept { make("site/page{page}.php", 400) }
 
-  // Lone files are judged apart from the old folders only if there are enough for a place.
-  if naming is :words and kept < 5 { return }
+  // These would be lone files that are judged with the old folders, and so never seem cleaned up.
+  if (naming is :words and kept < 5) or (naming is :copies and kept < 10) { return }
   make_batches(naming, 20, List.filled_by(kept, days => days))
   expect expected_gain() == 0
 }
