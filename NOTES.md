@@ -57,6 +57,7 @@ None.
 - Toward that half, a young family also counts the other young ones of up to twice its size, since one job may make several files. That leaves out any that has been silent for 14 days, or that came within a day and has been quiet for longer than that took.
 - A family is judged only if its files that are dated in the past would be a family by themselves, among the account's such files. Otherwise it's listed as not judged, and those files are judged with the lone files around them.
 - The pace is that of the four weeks up to the family's newest file. If its last days brought at least 20 files, and over twice as many as any such stretch before, the pace is theirs. No stretch is shorter than a day, and a day that has begun counts as a whole one.
+- A young family whose files span at most four weeks goes at no less than their average over that span, if it has at least 20 with those that it counts toward half of the account. That leaves out one that has been silent for 14 days, or is a batch.
 - A burst from the last 14 days is taken to be still going, since the full account may be all that stopped it. One that's no more than twice an earlier burst is taken for a periodic job, and is spread over the four weeks.
 - A family that has been silent for 14 days, and isn't abandoned, has the files of those four weeks as its pace, whatever its last days brought. They're spread over the silence, if that's longer.
 - Silent or not, a family goes at no less than the average of a periodic job's last cycle. The job's latest run ends on a day before the newest file's, with at least 20 files, and over ten times as many as any day since. Such days have to fit in a week, and follow a week or more without one. The cycle goes back to the one before that pause, and its files are spread over the time since the run, if that's longer. The job has stopped if it was over a week late when the newest file came, or if over two cycles have passed. This never gives more in four weeks than the files of the last 128 days.

@@ -86,8 +86,15 @@ pub fn judge(history: History, account_size: Int, companions: Int = 0) -> Growth
 
   is_silent = newest_day >= min_abandoned_days
   recent_pace = if is_silent { silent_pace(days, newest_day) } else { pace_of(days) }
-  pace = max(recent_pace, periodic_pace(days, newest_day))
   active_days = oldest_day - newest_day
+  var pace = max(recent_pace, periodic_pace(days, newest_day))
+
+  // A flood may be spread over many names, with too few files under each for a surge.
+  is_flood = may_be_new_flood(history) and history.count + companions >= min_surge_size
+  if is_flood and active_days < pace_days {
+    pace = max(pace, pace_over(history.count, active_days + 1))
+  }
+
   finding: Finding = if oldest_day >= max_kept_days {
     if is_trickle(pace, history.count) { :trickling } else { :piling_up }
   } else if 2 * (history.count + companions) > account_size {

@@ -144,6 +144,13 @@ test "a young family is growing if it's speeding up or is most of the account" {
   expect judge(history, account_size: 200).finding == :turning_over
 }
 
+test "a small young family has the pace of its own life, if its companions bring it to 20 files" {
+  newest = each(0, 13)
+  history = ages_of([Run { size: 1, newest, oldest: newest + 12 }]).past
+  (companions, pace) = each((7, 12), (8, 28))
+  expect judge(history, account_size: 1000, companions).pace == pace
+}
+
 test "an old family that hardly gains is steady, and so is a recent burst" {
   expect judged([Run { size: 1000, newest: 900, oldest: 901 }, Run { size: 1, oldest: 2 }])
     == Growth { finding: :trickling, pace: 2 }
