@@ -156,3 +156,11 @@ for days in $(seq 0 19); do
     20) expect_forecast 1,001 78 ;;
   esac
 done
+
+# A factory that was blocked for three weeks, and has started again.
+fill 'restarted/tmp/sess_{hex}' 200 0 13
+fill 'restarted/tmp/sess_{hex}' 200 35 94
+survey restarted --limit 50000
+expect_text '14,801 100.0%  files seen'
+expect_text 'growing unchecked, by 200 files a day'
+expect_forecast 200 175
