@@ -131,6 +131,42 @@ test "a monthly job that has shrunk to a tenth keeps its slower pace" {
     == Growth { finding: :piling_up, pace: 30 }
 }
 
+type DailySize = Int where 10 <= it <= 40
+type Since = Int where 3 <= it <= 40
+type Block = Int where 7 <= it <= 70
+type Before = Int where 14 <= it <= 60
+
+test "the days on which a factory was blocked don't dilute its pace" (
+  old_size: DailySize,
+  new_size: DailySize,
+  since: Since,
+  block: Block,
+  before: Before,
+  has_leak: Bool,
+) {
+  start = since + block
+  pace = judged([
+    Run { size: new_size, oldest: since },
+    Run { size: Int(has_leak), newest: since, oldest: start, step: 3 },
+    Run { size: old_size, newest: start, oldest: start + before },
+  ]).pace
+
+  // Only its old files from the last four weeks may make it seem faster than it is.
+  expect new_size * 28 <= pace <= max(new_size, if start < 28 { old_size } else { 0 }) * 28
+}
+
+type Cycle = Int where 7 <= it <= 31
+type RunLength = Int where 1 <= it <= 10
+
+test "a job that pauses by itself isn't taken to have been blocked" (
+  cycle: Cycle,
+  length: RunLength,
+) {
+  if 3 * length > cycle { return }
+  job = List.filled_by(length, newest => Run { size: 30, newest, oldest: 200, step: cycle })
+  expect judged(job).pace == ages_of(job).past.by_day[..28].sum()
+}
+
 test "a level family with no old files is steady" {
   expect judged([Run { size: 50, oldest: each(1, 2, 7, 35) }])
     == Growth { finding: :turning_over, pace: 1400 }
