@@ -57,6 +57,7 @@ None.
 - Toward that half, a young family also counts the other young ones of up to twice its size, since one job may make several files. That leaves out any that has been silent for 14 days, or that came within a day and has been quiet for longer than that took.
 - A family is judged only if its files that are dated in the past would be a family by themselves, among the account's such files. Otherwise it's listed as not judged, and those files are judged with the lone files around them.
 - The pace is that of the four weeks up to the family's newest file. If its last days brought at least 20 files, and over twice as many as any such stretch before, the pace is theirs. No stretch is shorter than a day, and a day that has begun counts as a whole one.
+- A family that has started again goes at no less than its pace since its first day back, unless that was four weeks or more before its newest file, or it has now been silent for 14 days. A working day has over a tenth of the files of the busiest in the week up to the newest, and a pause is 7 days or more without one. It has started again if it has had 3 working days since its latest pause, and 14 either since then or between that pause and the one before.
 - A young family whose files span at most four weeks goes at no less than their average over that span, if it has at least 20 with those that it counts toward half of the account. That leaves out one that has been silent for 14 days, or is a batch.
 - A burst from the last 14 days is taken to be still going, since the full account may be all that stopped it. One that's no more than twice an earlier burst is taken for a periodic job, and is spread over the four weeks.
 - A family that has been silent for 14 days, and isn't abandoned, has the files of those four weeks as its pace, whatever its last days brought. They're spread over the silence, if that's longer.

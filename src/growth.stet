@@ -11,6 +11,12 @@ const min_abandoned_days = 14
 // Fewer files than this may bunch together by chance.
 const min_surge_size = 20
 
+// A periodic job's run is shorter than this.
+const min_factory_days = 14
+
+// A day or two of files may be just a batch.
+const min_restart_days = 3
+
 pub table Verdict | text: Str {
   growing         | "growing unchecked"
   steady          | "steady"
@@ -85,7 +91,12 @@ pub fn judge(history: History, account_size: Int, companions: Int = 0) -> Growth
   if has_stopped(newest_day, days) { return Growth { finding: :silent } }
 
   is_silent = newest_day >= min_abandoned_days
-  recent_pace = if is_silent { silent_pace(days, newest_day) } else { pace_of(days) }
+  recent_pace = if is_silent {
+    silent_pace(days, newest_day)
+  } else {
+    max(pace_of(days), restarted_pace(days))
+  }
+
   active_days = oldest_day - newest_day
   var pace = max(recent_pace, periodic_pace(days, newest_day))
 
@@ -161,6 +172,26 @@ fn periodic_pace(days: [Size], silent_days: Size) -> Size {
 fn cycle_of(days: [Size], least: Int) -> Size? {
   pause = try latest_pause(days, least)
   if pause.newer < week_days { pause.older } else { none }
+}
+
+// The pace since a factory started again, as after its limit was raised, or 0 if it hasn't lately.
+// A full account may let a few files through, so a day with a few isn't a working one.
+fn restarted_pace(days: [Size]) -> Size {
+  busiest = days.first_items(week_days).max() else return 0
+  least = busiest / 10 + 1
+  pause = latest_pause(days, least) else return 0
+  (since, before) = (days_worked(days, least), days_worked(days[pause.older..], least))
+  is_restart = since >= min_restart_days and max(since, before) >= min_factory_days
+  if not is_restart or pause.newer >= pace_days { return 0 }
+
+  // Its first day back is left out, since it may be only part of one, or have cleared a backlog.
+  pace_over(days[..pause.newer].sum(), pause.newer)
+}
+
+// The number of working days since the latest pause.
+fn days_worked(days: [Size], least: Int) -> Int {
+  end = latest_pause(days, least)?.older else days.size
+  days[..end].count(count => count >= least)
 }
 
 fn pace_over(files: Size, days: Size) -> Size {

@@ -155,6 +155,24 @@ test "the days on which a factory was blocked don't dilute its pace" (
   expect new_size * 28 <= pace <= max(new_size, if start < 28 { old_size } else { 0 }) * 28
 }
 
+test "a restart takes a week's pause, three working days since, and fourteen on one side of it" {
+  (since, block, before, pace) =
+    each((3, 7, 14, 280), (3, 6, 60, 220), (2, 7, 60, 210), (13, 21, 13, 130), (14, 21, 13, 280))
+
+  start = since + block
+  expect judged([
+    Run { size: 10, oldest: since },
+    Run { size: 10, newest: start, oldest: start + before },
+  ]).pace == pace
+}
+
+test "a factory that was blocked twice, or is blocked again, has the pace of its latest spell" {
+  newest = each(0, 13)
+  spells =
+    [0, 35, 70].map(start => Run { size: 10, newest: newest + start, oldest: newest + start + 14 })
+  expect judged(spells) == Growth { finding: :piling_up, pace: 280 }
+}
+
 type Cycle = Int where 7 <= it <= 31
 type RunLength = Int where 1 <= it <= 10
 
