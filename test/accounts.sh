@@ -1,45 +1,15 @@
 #!/bin/sh
 # Surveys accounts that a technician might meet, at their real size.
-set -eu
-
-# fill PATTERN FIRST COUNT DAYS makes COUNT files that are DAYS old, numbered from FIRST.
-fill() {
-  python3 - "$@" <<'PYTHON'
-import os, sys, time
-pattern = sys.argv[1]
-first, count, days = map(int, sys.argv[2:])
-os.makedirs(os.path.dirname(pattern), exist_ok=True)
-date = time.time() - days * 86400
-for number in range(first, first + count):
-    os.mknod(pattern % number)
-    os.utime(pattern % number, (date, date))
-PYTHON
-}
-
-# survey FOLDER OPTIONS makes its folders 400 days old first.
-survey() {
-  find "$1" -type d -exec touch -d '400 days ago' {} +
-  "$PROGRAM" "$@" > out
-}
-
-expect_text() {
-  grep -qF -- "$1" out || { echo "expected '$1' in: $(cat out)"; exit 1; }
-}
+. "$(dirname "$0")/helpers.sh"
 
 # expect_family COUNT TEMPLATE TEXT looks for TEXT in the family's verdict and ages.
 expect_family() {
-  grep -A2 -- "^ *$1 .*%  $2\$" out | grep -qF -- "$3" ||
-    { echo "expected $1 of $2, with '$3', in: $(cat out)"; exit 1; }
-}
-
-# Each argument is a line.
-expect_ending() {
-  [ "$(tail -n $# out)" = "$(printf '%s\n' "$@")" ] ||
-    { echo "expected '$*' at the end of: $(cat out)"; exit 1; }
+  grep -A2 -- "^ *$1 .*%  $2\$" out | grep -qF -- "$3" || fail "'$3' for $1 of $2"
 }
 
 # Sixty daily copies of a site, which keep its files' old dates.
 expect_growing_backups() {
+  date_folders copied 400
   survey copied --limit 50000
   expect_text '30,622 100.0%  files seen'
   expect_family 30,000 'backups/<date>/site/page<n>.html' 'growing unchecked, by 500 files a day'
@@ -48,7 +18,7 @@ expect_growing_backups() {
 }
 
 today=$(date -u +%F)
-fill copied/site/page%d.html 0 500 400
+fill 'copied/site/page{number}.html' 500 400
 for days in $(seq 0 59); do
   backup=copied/backups/$(date -u -d "$today - $days days" +%Y%m%d)
   mkdir -p "$backup"
@@ -61,18 +31,19 @@ done
 expect_growing_backups
 
 # A file from the future stays there, and a folder's date has to be a day that has come.
-fill "copied/backups/$today/site/page%d.html" 500 1 -365
-fill copied/events/2099-01-01/photo%d.jpg 0 50 400
-fill copied/events/2026-02-30/photo%d.jpg 0 50 400
+fill "copied/backups/$today/site/page500.html" 1 -365
+fill 'copied/events/2099-01-01/photo{number}.jpg' 50 400
+fill 'copied/events/2026-02-30/photo{number}.jpg' 50 400
+date_folders copied 400
 survey copied --limit 50000
 expect_family 30,001 'backups/<date>/site/page<n>.html' ', 1 dated in the future'
 expect_family 100 'events/<date>/photo<n>.jpg' abandoned
 expect_family 100 'events/<date>/photo<n>.jpg' 'newest 400 days old, oldest 400 days'
 expect_text 'The account gains 502 files a day.'
 
-# A flood that has come back, after one burst 100 days ago.
-fill returned/tmp/job%d.out 0 20000 100
-for days in 0 1 2; do fill returned/tmp/job%d.out $((20000 + 10000 * days)) 10000 "$days"; done
+# A flood that has come back, after one burst of twice its daily size 100 days ago.
+fill 'returned/tmp/job{number}.out' 10000 100 100 0 1 2
+date_folders returned 400
 survey returned --limit 200000
 expect_ending 'The account gains 1,071 files a day.' \
   'A limit of 200,000 files would fill in 139 days.' \
@@ -81,8 +52,9 @@ survey returned --limit 50000
 expect_ending 'A limit of 50,000 files is already full.'
 
 # A young flood that's under half of the account, so it's called steady.
-fill young/site/page%d.html 0 13000 400
-for days in $(seq 0 19); do fill young/tmp/job%d.out $((500 * days)) 500 "$days"; done
+fill 'young/site/page{number}.html' 13000 400
+fill 'young/tmp/job{number}.out' 500 $(seq 0 19)
+date_folders young 400
 survey young --limit 30000
 expect_ending "The account doesn't seem to be growing." \
   "A limit of 30,000 files wouldn't fill." \
