@@ -1,11 +1,7 @@
 #!/bin/sh
 # Runs the built program, $PROGRAM, on the awkward things that only a real file system has. It
 # starts in an empty folder.
-set -eu
-
-expect_text() {
-  grep -qF -- "$1" out || { echo "expected '$1' in: $(cat out)"; exit 1; }
-}
+. "$(dirname "$0")/helpers.sh"
 
 # The total is what find counts, and the lines above it add up to that.
 expect_true_total() {
@@ -13,13 +9,13 @@ expect_true_total() {
   tr -d , < out | awk -v expected="$expected" '
     $2 ~ /%$/ { if (/files seen/) seen = $1; else sum += $1 }
     END { exit !(seen == expected && sum == expected) }
-  ' || { echo "expected $expected files in: $(cat out)"; exit 1; }
+  ' || fail "$expected files"
 }
 
 snapshot() { find home -printf '%p %T@ %C@ %s %m\n' | sort; }
 
 mkdir empty
-"$PROGRAM" empty --limit 10 > out
+survey empty --limit 10
 expect_true_total empty
 
 code=0
@@ -40,7 +36,7 @@ mkfifo home/pipe
 ln -s ../outside home/link
 ln -s nowhere home/dangling
 snapshot > before
-"$PROGRAM" home --limit 1000 > out
+survey home --limit 1000
 expect_true_total home
 expect_text 'bad\xff\x1b[2J\x0a9 9% forged-<n>'
 expect_text '1 dated in the future'
@@ -48,7 +44,7 @@ snapshot | cmp - before
 
 # The account's own folder may be named by a link.
 ln -s home account
-"$PROGRAM" account > out
+survey account
 expect_true_total home
 
 # A chain of folders that's longer than any path may be, and than the limit on open files.
@@ -94,11 +90,11 @@ while time.time() < stop:
     number += 1
 ' &
 for _ in $(seq 100); do
-  "$PROGRAM" busy > out
+  survey busy
   tr -d , < out | awk '
     $2 ~ /%$/ { if (/files seen/) seen = $1; else sum += $1 }
     /in the future/ { is_wrong = 1 }
     END { exit is_wrong || seen != sum }
-  ' || { cat out; exit 1; }
+  ' || fail 'counts that add up, and no file from the future'
 done
 wait $!
