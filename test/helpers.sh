@@ -49,4 +49,5 @@ expect_ending() { [ "$(tail -n $# out)" = "$(printf '%s\n' "$@")" ] || fail "the
 
 abandoned='abandoned: its files have stopped coming'
 piling_up='old files stay while new ones arrive'
+cleaned_up='steady: it has no old files, so they seem to be cleaned up'
 not_judged='not judged: none of its files has a usable date'

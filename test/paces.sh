@@ -123,3 +123,26 @@ survey restarted --limit 50000
 expect_text '14,801 100.0%  files seen'
 expect_text 'growing unchecked, by 200 files a day'
 expect_forecast 200 175
+
+# A quarterly job looks abandoned, as README.md warns.
+fill 'quarterly/tmp/sess_{hex}' 300 $(seq 40.1 91 677.1)
+date_folders quarterly oldest
+survey quarterly --limit 50000
+expect_text '2,401 100.0%  files seen'
+expect_entry 2,400 'tmp/sess_<hex>' "$abandoned"
+expect_ending "A limit of 50,000 files wouldn't fill."
+
+# It also warns that one stuck old file makes a cleaned cache look growing.
+fill 'stuck/site/page{number}.php' 7000 400
+fill 'stuck/tmp/sess_{hex}' 3000 0.1
+date_folders stuck oldest
+survey stuck --limit 50000
+expect_text '10,002 100.0%  files seen'
+expect_entry 3,000 'tmp/sess_<hex>' "$cleaned_up"
+expect_ending 'A limit of 50,000 files would last over a century.' \
+  "If the steady families aren't held in check after all, it would fill in 13 days."
+fill 'stuck/tmp/sess_{hex}' 1 300
+date_folders stuck oldest
+survey stuck --limit 50000
+expect_entry 3,001 'tmp/sess_<hex>' "growing unchecked, by 3,000 files a day: $piling_up"
+expect_ending 'The account gains 3,000 files a day.' 'A limit of 50,000 files would fill in 13 days.'

@@ -50,7 +50,7 @@ fill 'cleaned/cache/pages/old-{words}.html' 35 400
 date_folders cleaned 400
 survey cleaned --limit 20000
 expect_entry 3,535 cache/pages/ \
-  '3,535 lone files, steady: it has no old files, so they seem to be cleaned up' \
+  "3,535 lone files, $cleaned_up" \
   'newest 2 hours old, oldest 400 days'
 expect_ending "The account doesn't seem to be growing." \
   "A limit of 20,000 files wouldn't fill." \
