@@ -13,21 +13,23 @@ test fills {
 }
 
 type Prefix = job | mail | order | photo
-type Batch { prefix: Prefix, size: BatchSize, newest: Newest, step: Step }
-type BatchSize = Int where 1 <= it <= 14
+
+// Numbered files that are `step` days apart, going back from the newest.
+type Sequence { prefix: Prefix, size: SequenceSize, newest: Newest, step: Step }
+type SequenceSize = Int where 1 <= it <= 14
 type Newest = Int where -20 <= it <= 50  // a negative age is in the future
 type Step = Int where 0 <= it <= 4
-type Batches = List<Batch> where 1 <= it.size <= 5
+type Sequences = List<Sequence> where 1 <= it.size <= 5
 type Top = Int where 1 <= it <= 4
 type Room = Int where 1 <= it <= 1000
 
 // Returns each file's age in days.
-fn make(batches: [Batch]) -> List<Int> {
+fn make(sequences: [Sequence]) -> List<Int> {
   var made = List<Int>()
-  for batch in batches {
-    for number in 0..batch.size {
-      days = batch.newest + number * batch.step
-      name = "{batch.prefix.name}-{made.size}"
+  for sequence in sequences {
+    for number in 0..sequence.size {
+      days = sequence.newest + number * sequence.step
+      name = "{sequence.prefix.name}-{made.size}"
       Fs.files["top/{name}"] = []
       file_time = system.FileTime.of(Clock.now() - day * days)
       file_details.set_times("top/{name}", file_time, file_time)
@@ -38,8 +40,8 @@ fn make(batches: [Batch]) -> List<Int> {
   made
 }
 
-test "the printed counts add up to the files in the account" (batches: Batches, top: Top) {
-  files = make(batches).size
+test "the printed counts add up to the files in the account" (sequences: Sequences, top: Top) {
+  files = make(sequences).size
   var counts = List<Int>()
   for line in text(survey.run("top"), top, none).lines() {
     if line.words().list() is [count, share, ..] and share.ends_with("%") {
@@ -51,11 +53,11 @@ test "the printed counts add up to the files in the account" (batches: Batches, 
 }
 
 test "the earliest forecast allows for every file of the last two weeks" (
-  batches: Batches,
+  sequences: Sequences,
   top: Top,
   room: Room,
 ) {
-  made = make(batches)
+  made = make(sequences)
   recent = made.count(days => 0 <= days < 14)
   if recent == 0 { return }
 
@@ -65,10 +67,10 @@ test "the earliest forecast allows for every file of the last two weeks" (
 }
 
 test "without a limit, the last pace allows for every recent file, and no pace is said twice" (
-  batches: Batches,
+  sequences: Sequences,
   top: Top,
 ) {
-  recent = make(batches).count(days => 0 <= days < 14)
+  recent = make(sequences).count(days => 0 <= days < 14)
   lines = outlook(summary.summarize(survey.run("top").counts, top), none)
   paces = lines.filter_map(line => line.cut_text(" gains ").1).map(pace => most_in_four_weeks(pace))
   expect (paces.last() else 0) >= recent
@@ -76,8 +78,8 @@ test "without a limit, the last pace allows for every recent file, and no pace i
 }
 
 test "without a limit, an earliest case that's higher but reads the same is left out" {
-  daily = List.filled_by(3, at => Batch { prefix: :job, size: 14, newest: 14 * at, step: 1 })
-  _ = make(daily + [Batch { prefix: :mail, size: 1, newest: 0, step: 0 }])
+  daily = List.filled_by(3, at => Sequence { prefix: :job, size: 14, newest: 14 * at, step: 1 })
+  _ = make(daily + [Sequence { prefix: :mail, size: 1, newest: 0, step: 0 }])
   summed = summary.summarize(survey.run("top").counts, 10)
   expect summed.gain == Gain { expected: 28, worst: 29 }
   expect outlook(summed, none) is ["The account gains 1 file a day.", _hint]
@@ -92,13 +94,13 @@ fn most_in_four_weeks(pace: Str) -> Int {
 // Files that came on one day, under any mix of names.
 type Burst { days: BurstAge, shares: Shares }
 type BurstAge = Int where -1 <= it <= 15
-type Shares = List<(Prefix, BatchSize)> where 2 <= it.size <= 5
+type Shares = List<(Prefix, SequenceSize)> where 2 <= it.size <= 5
 
 // The same burst came seven weeks ago too, so it doesn't set any family's pace.
-fn Burst.batches(self) -> List<Batch> {
+fn Burst.sequences(self) -> List<Sequence> {
   @shares.flat_map(((prefix, size)) => {
-    batch = Batch { prefix, size, newest: @days, step: 0 }
-    [batch, Batch { ..batch, newest: 49 }]
+    sequence = Sequence { prefix, size, newest: @days, step: 0 }
+    [sequence, Sequence { ..sequence, newest: 49 }]
   })
 }
 
@@ -109,12 +111,12 @@ fn promised_days(forecast_line: Str) -> Int {
 }
 
 test "the last forecast goes at no less than half the pace of any busy recent day" (
-  batches: Batches,
+  sequences: Sequences,
   burst: Burst,
   top: Top,
   room: Room,
 ) {
-  made = make(batches + burst.batches())
+  made = make(sequences + burst.sequences())
   busiest = List.filled_by(14, age => made.count(days => days == age)).max() else 0
   report = text(survey.run("top"), top, made.size + room)
   last = report.lines().last() else panic("a report has lines")
@@ -129,7 +131,7 @@ test "the last forecast goes at no less than half the pace of any busy recent da
 
 test "the busiest day is one of the last 14, and has only files that are dated in the past" {
   (days, is_named) = each((-1, false), (0, true), (13, true), (14, false))
-  _ = make(Burst { days, shares: [(:job, 14), (:mail, 6)] }.batches())
+  _ = make(Burst { days, shares: [(:job, 14), (:mail, 6)] }.sequences())
   expect text(survey.run("top"), 10, 140)
       .ends_with("busiest recent day, 20 files, it would fill in 5 days.\n")
     == is_named
@@ -137,8 +139,12 @@ test "the busiest day is one of the last 14, and has only files that are dated i
 
 type Zeros = Int where 0 <= it <= 9
 
-test "no forecast ends as the one before it does" (batches: Batches, burst: Burst?, zeros: Zeros) {
-  _ = make(batches + (burst?.batches() else []))
+test "no forecast ends as the one before it does" (
+  sequences: Sequences,
+  burst: Burst?,
+  zeros: Zeros,
+) {
+  _ = make(sequences + (burst?.sequences() else []))
   report = text(survey.run("top"), 10, 10.pow(zeros))
   endings = report.lines().filter_map(line => line.cut_text(" would ").1)
   for at in 1..endings.size { expect endings[at] != endings[at - 1] }
@@ -232,7 +238,7 @@ test "a place's entry and the leftover note their files from later days too" {
 type DaysLater = Int where 0 <= it <= 400
 
 test "with no later files, the report is the one that the end of that day would have had" (
-  batches: Batches,
+  sequences: Sequences,
   burst: Burst,
   top: Top,
   room: Room,
@@ -240,7 +246,11 @@ test "with no later files, the report is the one that the end of that day would 
 ) with Clock = FakeClock { frozen: true } {
   date = time.date(Clock.now())
   Clock.ms = (date.start_of_day() + day).ms()
-  dated = (batches + burst.batches()).map(batch => Batch { ..batch, newest: max(batch.newest, 1) })
+  dated = (sequences + burst.sequences()).map(sequence => Sequence {
+    ..sequence,
+    newest: max(sequence.newest, 1),
+  })
+
   limit = make(dated).size + room
   on_the_day = text(survey.run("top"), top, limit)
 
@@ -249,11 +259,11 @@ test "with no later files, the report is the one that the end of that day would 
 }
 
 test "no day changes the number of files seen" (
-  batches: Batches,
+  sequences: Sequences,
   days: Newest,
   any_day: time.Date,
 ) {
-  files = make(batches).size
+  files = make(sequences).size
   for date in [time.date(Clock.now() - day * days), any_day] {
     expect text(survey.run("top", as_of: date), 10, none).contains("\n{files} 100.0%  files seen")
   }

@@ -105,15 +105,15 @@ test "a family that files from the future outnumber is still judged alone" {
 }
 
 type Prefix = job | mail | order | photo
-type Batch { prefix: Prefix, size: BatchSize, newest: Newest }
-type BatchSize = Int where 1 <= it <= 14
+type DrawnDaily { prefix: Prefix, size: DailySize, newest: Newest }
+type DailySize = Int where 1 <= it <= 14
 type Newest = Int where 0 <= it <= 40
-type Batches = List<Batch> where it.size <= 5
+type DrawnDailies = List<DrawnDaily> where it.size <= 5
 type Rarity = Int where 1 <= it <= 12
 
 test "files from the future change neither a verdict nor the growth" (
-  dated: Batches,
-  future: Batches,
+  dated: DrawnDailies,
+  future: DrawnDailies,
   rarity: Rarity,
 ) {
   files =

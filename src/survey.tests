@@ -16,18 +16,19 @@ table Maker | prefix: Str | suffix: Str {
   pictures  | "photo "    | ".png"
 }
 
-type Batch { maker: Maker, size: BatchSize }
-type BatchSize = Int where 1 <= it <= 14
-type Batches = List<Batch> where it.size <= 8
+// Some files from one maker.
+type Output { maker: Maker, size: OutputSize }
+type OutputSize = Int where 1 <= it <= 14
+type Outputs = List<Output> where it.size <= 8
 type Rarity = Int where 1 <= it <= 7
 
-test "it finds the same families as counting every name would" (batches: Batches, rarity: Rarity) {
+test "it finds the same families as counting every name would" (outputs: Outputs, rarity: Rarity) {
   Fs.files["top/alone"] = []
   var seen = 1, by_template = Map<Text, Int>()
-  for batch in batches {
-    for _ in 0..batch.size {
-      Fs.files["top/{batch.maker.prefix}{seen}{batch.maker.suffix}"] = []
-      by_template.increment("{batch.maker.prefix}<n>{batch.maker.suffix}")
+  for output in outputs {
+    for _ in 0..output.size {
+      Fs.files["top/{output.maker.prefix}{seen}{output.maker.suffix}"] = []
+      by_template.increment("{output.maker.prefix}<n>{output.maker.suffix}")
       seen += 1
     }
   }
@@ -121,7 +122,7 @@ test "nor does one from after the day that's judged" {
   expect summed.seen == 75 and summed.leftover.ages.later == 60
 }
 
-type Dated { batch: Batch, newest: Newest }
+type Dated { output: Output, newest: Newest }
 type Newest = Int where 0 <= it <= 40
 type FewDated = List<Dated> where it.size <= 4
 type FloodSize = Int where 0 <= it <= 60
@@ -133,17 +134,17 @@ test "files from the future leave the growth as it was, whatever their names" (
   rarity: Rarity,
 ) {
   make("alone", day * 400)
-  make_batches(dated, 0s)
+  make_outputs(dated, 0s)
   before = gain_of(rarity)
-  make_batches(future, -day * 365)
+  make_outputs(future, -day * 365)
   make_lone_files(0, flood, -day)
   expect gain_of(rarity) == before
 }
 
-// Each batch has a file a day, going back from its newest.
-fn make_batches(batches: [Dated], shift: Duration) {
-  for each in batches {
-    Batch { maker, size } = each.batch
+// Each output has a file a day, going back from its newest.
+fn make_outputs(outputs: [Dated], shift: Duration) {
+  for each in outputs {
+    Output { maker, size } = each.output
     for days in each.newest..each.newest + size {
       make("{maker.prefix}{Fs.files.size}{maker.suffix}", day * days + shift)
     }
@@ -172,12 +173,12 @@ test "a folder that only the first walk couldn't read is reported" {
 }
 
 test "an account that holds still is never said to have changed" (
-  batches: Batches,
+  outputs: Outputs,
   flood: FloodSize,
   rarity: Rarity,
 ) {
   make("alone", day)
-  make_batches(batches.map(batch => Dated { batch, newest: 0 }), 0s)
+  make_outputs(outputs.map(output => Dated { output, newest: 0 }), 0s)
   make_lone_files(0, flood, -day)
   expect run("top", rarity).mismatch is none
 }

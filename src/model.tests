@@ -6,7 +6,9 @@ import io
 import system { FakeDisk }
 import time
 import ./ages { Ages, History, Vantage, day }
-import ./growth
+import ./breakdown { Breakdown }
+import ./forecast { Gain }
+import ./growth { Growth }
 import ./summary { Summary }
 import ./survey
 
@@ -25,7 +27,7 @@ table Spot | template: Str       | paths: [Str] {
   top      | ""                  | [""]
 }
 
-// A batch's files have names of one family, or of a new family every `few` or `dozen`, or of none.
+// A lot's files have names of one family, or of a new family every `few` or `dozen`, or of none.
 table Naming | family_size: Int {
   numbered   | 1000
   dozen      | 12
@@ -33,7 +35,7 @@ table Naming | family_size: Int {
   worded     | 1
 }
 
-// A batch's files take turns at `days` days, `together` at a time and `step` days apart.
+// A lot's files take turns at `days` days, `together` at a time and `step` days apart.
 table Dating | newest: Int | days: Int | together: Int | step: Int {
   weekly     | 0           | 7         | 1             | 1
   young      | 0           | 20        | 1             | 1
@@ -55,8 +57,9 @@ table Amount | files: Int {
   enough     | 110
 }
 
-data Batch { spot: Spot, naming: Naming, dating: Dating, amount: Amount }
-type Batches = List<Batch> where it.size <= 7
+// Some files that lie in one spot, and are named and dated in one way.
+data Lot { spot: Spot, naming: Naming, dating: Dating, amount: Amount }
+type Lots = List<Lot> where it.size <= 7
 type Top = Int where 1 <= it <= 12
 
 // `folder` is the template of the one that it lies in. A negative age is too late to be judged.
@@ -70,9 +73,9 @@ fn inside_top(path: Str) -> Path {
 }
 
 // The files have their ages at `origin`.
-fn make(batches: [Batch], origin: Moment) -> List<File> {
+fn make(lots: [Lot], origin: Moment) -> List<File> {
   var files = List<File>()
-  for Batch { spot, naming, dating, amount } in batches {
+  for Lot { spot, naming, dating, amount } in lots {
     for number in 0..amount.files {
       series = if naming is :worded { files.size } else { number / naming.family_size }
       name = "{naming.name}{"_".repeat(series % 30)}-{"_".repeat(series / 30)}."
@@ -288,28 +291,28 @@ fn expect_same(summed: Summary, model: Model) {
 }
 
 test "the places, their entries and the growth are those of a slow model" (
-  batches: Batches,
+  lots: Lots,
   top: Top,
   is_strict: Bool,
 ) {
   set_time_limit(120s)
   rarity = if is_strict { 25 } else { 5000 }
-  files = make(batches, Clock.now())
+  files = make(lots, Clock.now())
   summed = summary.summarize(survey.run("top", rarity).counts, top)
   expect_same(summed, Model.new(files, rarity, Clock.now()))
 }
 
 type Serial = Dating where it.together > 1
 type Serials = List<(Spot, Serial, Amount)> where 1 <= it.size <= 4
-type FewBatches = List<Batch> where it.size <= 3
+type FewLots = List<Lot> where it.size <= 3
 
 test "so are they where batches come under new names" (
   serials: Serials,
-  others: FewBatches,
+  others: FewLots,
   top: Top,
 ) {
   set_time_limit(120s)
-  dozens = serials.map(((spot, dating, amount)) => Batch { spot, naming: :dozen, dating, amount })
+  dozens = serials.map(((spot, dating, amount)) => Lot { spot, naming: :dozen, dating, amount })
   files = make(dozens + others, Clock.now())
   summed = summary.summarize(survey.run("top").counts, top)
   expect_same(summed, Model.new(files, 5000, Clock.now()))
@@ -317,11 +320,11 @@ test "so are they where batches come under new names" (
 
 type DaysAgo = Int where -5 <= it <= 40  // a negative number is a day that's still to come
 
-test "so are they as of any day" (batches: Batches, top: Top, is_strict: Bool, days: DaysAgo) {
+test "so are they as of any day" (lots: Lots, top: Top, is_strict: Bool, days: DaysAgo) {
   set_time_limit(120s)
   rarity = if is_strict { 25 } else { 5000 }
   start = Clock.now().round_down(day) - day * days
-  files = make(batches, start + day)
+  files = make(lots, start + day)
   summed = summary.summarize(survey.run("top", rarity, as_of: time.date(start)).counts, top)
   expect_same(summed, Model.new(files, rarity, start + day))
   expect summed.rows.sum(row => row.tally.ages.later) + summed.leftover.ages.later
@@ -329,22 +332,22 @@ test "so are they as of any day" (batches: Batches, top: Top, is_strict: Bool, d
 }
 
 test "wherever recent files lie, the earliest case and the busiest day allow for them" (
-  batches: Batches,
+  lots: Lots,
 ) {
   set_time_limit(120s)
-  files = make(batches, Clock.now())
+  files = make(lots, Clock.now())
   summed = summary.summarize(survey.run("top").counts, top: 10)
   by_day = List.filled_by(14, days => files.count(file => file.days == days))
   expect summed.gain.worst >= by_day.sum() and by_day.max() == summed.busiest_day
 }
 
-test "files from the future change no place, verdict or pace" (batches: Batches, skewed: Batches) {
+test "files from the future change no place, verdict or pace" (lots: Lots, skewed: Lots) {
   set_time_limit(120s)
-  _ = make(batches, Clock.now())
+  _ = make(lots, Clock.now())
   before = survey.run("top", rarity: 25).counts
-  _ = make(batches + skewed.map(batch => Batch { ..batch, dating: :future }), Clock.now())
+  _ = make(lots + skewed.map(lot => Lot { ..lot, dating: :future }), Clock.now())
   after = survey.run("top", rarity: 25).counts
-  expect after.seen == before.seen + skewed.sum(batch => batch.amount.files)
+  expect after.seen == before.seen + skewed.sum(lot => lot.amount.files)
   expect after.past.places == before.past.places and after.past.lone == before.past.lone
   expect summary.summarize(after, top: 10).gain == summary.summarize(before, top: 10).gain
 }

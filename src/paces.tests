@@ -1,5 +1,5 @@
 // Draws accounts whose true pace is known, and compares it with the first forecast's. These tests
-// know nothing of how a pace is worked out.
+// know nothing of how a pace is worked out. test/paces.sh has such accounts at their real size.
 import clock { FakeClock }
 import file_details
 import system { FakeDisk }
