@@ -1,4 +1,4 @@
-const now = Moment.from_seconds(1_800_000_000)
+import ./histories { now }
 
 fn ages_of(dates: [Moment?], as_of: time.Date? = none) -> Ages {
   var ages = Ages {}

@@ -1,23 +1,6 @@
-import ./ages { Ages, Vantage }
+import ./histories { Run, history_of, history_of_ages }
 
-const now = Moment.from_seconds(1_800_000_000)
-
-// `size` files on every `step`th day, from `newest` days ago until before `oldest`.
-data Run { size: Int, newest: Int = 0, oldest: Int, step: Int = 1 }
-
-fn ages_of(runs: [Run]) -> Ages {
-  var ages = Ages.new()
-  for run in runs {
-    for days in run.newest..run.oldest {
-      if (days - run.newest) % run.step != 0 { continue }
-      for _ in 0..run.size { ages.add(now - day * days - 1h, Vantage { now }) }
-    }
-  }
-
-  ages
-}
-
-fn judged(runs: [Run]) -> Growth { judge(ages_of(runs).past, account_size: 1_000_000) }
+fn judged(runs: [Run]) -> Growth { judge(history_of(runs), account_size: 1_000_000) }
 
 test "a family that's never cleaned up is growing, at its daily pace" {
   expect judged([Run { size: 10, oldest: 400 }]) == Growth { finding: :piling_up, pace: 280 }
@@ -182,7 +165,7 @@ test "a job that pauses by itself isn't taken to have been blocked" (
 ) {
   if 3 * length > cycle { return }
   job = List.filled_by(length, newest => Run { size: 30, newest, oldest: 200, step: cycle })
-  expect judged(job).pace == ages_of(job).past.by_day[..28].sum()
+  expect judged(job).pace == history_of(job).by_day[..28].sum()
 }
 
 test "a level family with no old files is steady" {
@@ -193,14 +176,14 @@ test "a level family with no old files is steady" {
 
 test "a young family is growing if it's speeding up or is most of the account" {
   expect judged([Run { size: 100, oldest: 3 }, Run { size: 20, oldest: 9 }]).finding == :speeding_up
-  history = ages_of([Run { size: 50, oldest: 2 }]).past
+  history = history_of([Run { size: 50, oldest: 2 }])
   expect judge(history, account_size: 199).finding == :taking_over
   expect judge(history, account_size: 200).finding == :turning_over
 }
 
 test "a small young family has the pace of its own life, if its companions bring it to 20 files" {
   newest = each(0, 13)
-  history = ages_of([Run { size: 1, newest, oldest: newest + 12 }]).past
+  history = history_of([Run { size: 1, newest, oldest: newest + 12 }])
   (companions, pace) = each((7, 12), (8, 28))
   expect judge(history, account_size: 1000, companions).pace == pace
 }
@@ -212,10 +195,9 @@ test "an old family that hardly gains is steady, and so is a recent burst" {
 }
 
 test "files from the future change no judgment" (past: List<u16>, future: List<u32>) {
-  var ages = Ages.new()
-  for hours in past { ages.add(now - 1h * hours, Vantage { now }) }
-  before = judge(ages.past, 100)
-  for seconds in future { ages.add(now + 1us + 1s * seconds, Vantage { now }) }
-  expect judge(ages.past, 100) == before
+  past_ages = past.map(hours => 1h * hours)
+  before = judge(history_of_ages(past_ages), 100)
+  expect judge(history_of_ages(past_ages + future.map(seconds => -1us - 1s * seconds)), 100)
+    == before
   expect (before.finding == :no_dates) == past.is_empty()
 }

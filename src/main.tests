@@ -7,6 +7,7 @@ import tasks
 import unix
 import server/scenarios { CommandResult, main_host, run_command, start_command, write_file }
 import ./ages { day }
+import ./fake_files { set_date }
 
 fn with_tool(scene: fn()) {
   scenarios.run(main, autostart: false, files: [("home/index.php", "")], scene)
@@ -14,11 +15,7 @@ fn with_tool(scene: fn()) {
 
 fn make(name: Str, age: Duration) {
   write_file("home/{name}", "")
-  main_host().run_function(() => {
-    home: Path = "home"
-    file_time = system.FileTime.of(Clock.now() - age)
-    file_details.set_times(home.inside(name) else panic("it's inside"), file_time, file_time)
-  })
+  main_host().run_function(() => set_date(name, Clock.now() - age, top: "home"))
 }
 
 fn make_account() {

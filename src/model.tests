@@ -1,12 +1,12 @@
 // Compares the survey of a drawn account with a slow model, which keeps every file and follows the
 // rules for places and series word for word. It shares only the verdict on a given set of ages.
 import clock { FakeClock }
-import file_details
 import io
 import system { FakeDisk }
 import time
 import ./ages { Ages, History, Vantage, day }
 import ./breakdown { Breakdown }
+import ./fake_files { set_date }
 import ./forecast { Gain }
 import ./growth { Growth }
 import ./summary { Summary }
@@ -67,11 +67,6 @@ data File { path: Text, folder: Text, kind: Text, days: Int }
 
 fn File.date(self, origin: Moment) -> Moment { origin - day * @days - 1h }
 
-fn inside_top(path: Str) -> Path {
-  top: Path = "top"
-  top.inside(path.trim_suffix("/")) else panic("it's inside")
-}
-
 // The files have their ages at `origin`.
 fn make(lots: [Lot], origin: Moment) -> List<File> {
   var files = List<File>()
@@ -86,20 +81,17 @@ fn make(lots: [Lot], origin: Moment) -> List<File> {
     }
   }
 
+  top: Path = "top"
   for spot in Spot.all.filter(spot => spot is not :top) {
     (above, _) = spot.template.trim_suffix("/").cut_last('/')
     folder = if spot.template.count("/") == 1 { "" } else { "{above}/" }
     for path in spot.paths {
-      io.make_folders(inside_top(path))
+      io.make_folders(top.inside(path.trim_suffix("/")) else panic("it's inside"))
       files.push(File { path, folder, kind: spot.template, days: 400 })
     }
   }
 
-  for file in files {
-    file_time = system.FileTime.of(file.date(origin))
-    file_details.set_times(inside_top(file.path), file_time, file_time)
-  }
-
+  for file in files { set_date(file.path, file.date(origin)) }
   files
 }
 

@@ -1,9 +1,8 @@
 // Draws accounts whose true pace is known, and compares it with the first forecast's. These tests
 // know nothing of how a pace is worked out. test/paces.sh has such accounts at their real size.
 import clock { FakeClock }
-import file_details
 import system { FakeDisk }
-import ./ages { day }
+import ./fake_files { days_ago, make_file, set_date, worded }
 import ./summary
 import ./survey
 
@@ -12,25 +11,12 @@ with Fs, Disk, FileInfo, FileControl = FakeDisk.new()
 // The fake disk's calls would otherwise take time.
 with Clock = FakeClock { frozen: true }
 
-fn set_age(path: Str, days: Int) {
-  top: Path = "top"
-  file_time = system.FileTime.of(Clock.now() - day * days - 1h)
-  file_details.set_times(top.inside(path) else panic("it's inside"), file_time, file_time)
-}
-
 // Its folders are old, so that only files count toward the pace.
-fn make(path: Str, days: Int) {
-  Fs.files["top/{path}"] = []
-  set_age(path, days)
+fn make_in_old_folders(path: Str, days: Int) {
+  make_file(path, days_ago(days))
   for at, byte in path.bytes {
-    if byte == '/' { set_age(path[..at], 400) }
+    if byte == '/' { set_date(path[..at], days_ago(400)) }
   }
-}
-
-// No two numbers give names of one family.
-fn worded(number: Int) -> Text {
-  words = ["red", "lamp", "kitchen", "table", "garden", "window", "blue", "chair", "river", "stone"]
-  "{number.zero_pad(4)}".bytes.map(digit => words[digit - '0']).join("-")
 }
 
 // How a program names the files that it makes in one go.
@@ -60,7 +46,7 @@ fn Naming.path(self, batch: Int, file: Int) -> Text {
 
 fn make_batches(naming: Naming, size: Int, ages: [Int]) {
   for batch, days in ages {
-    for file in 0..size { make(naming.path(batch, file), days) }
+    for file in 0..size { make_in_old_folders(naming.path(batch, file), days) }
   }
 }
 
@@ -128,7 +114,7 @@ type KeptDays = Int where 1 <= it <= 14
 
 test "nor does a cache that's cleaned up, beside an old site" (naming: Naming, kept: KeptDays) {
   set_time_limit(120s)
-  for page in 0..200 + 20 * kept { make("site/page{page}.php", 400) }
+  for page in 0..200 + 20 * kept { make_in_old_folders("site/page{page}.php", 400) }
 
   // These would be lone files that are judged with the old folders, and so never seem cleaned up.
   if (naming is :words and kept < 5) or (naming is :copies and kept < 10) { return }

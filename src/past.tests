@@ -1,15 +1,11 @@
-import ./ages { Ages, Vantage, day }
-
-const now = Moment.from_seconds(1_800_000_000)
+import ./histories { Run, history_of, on_day }
 
 // `size` files at each age from `newest` to `oldest` days.
 fn daily(folder: Str, size: Int, newest: Int, oldest: Int) -> Group {
-  var ages = Ages.new()
-  for days in newest..=oldest {
-    for _ in 0..size { ages.add(now - day * days - 1h, Vantage { now }) }
+  Group {
+    folder: copy folder.bytes,
+    history: history_of([Run { size, newest, oldest: oldest + 1 }]),
   }
-
-  Group { folder: copy folder.bytes, history: ages.past }
 }
 
 fn ancient(folder: Str, size: Int) -> Group { daily(folder, size, 400, 400) }
@@ -29,8 +25,7 @@ test "a cache that's cleaned weekly isn't judged with the old site beside it" {
 
 test "a place's old files are pooled if they're under 1 in 100 of its lone files" {
   (young, age, pooled) = each((100, 35, 1), (100, 400, 1), (99, 35, 0), (100, 34, 0))
-  var cache = daily("cache/", young, 0, 0)
-  cache.history.absorb(daily("cache/", 1, age, age).history)
+  cache = Group { folder: "cache/", history: history_of([on_day(0, young), on_day(age, 1)]) }
   dated = Past.of([], [cache], 5000)
   expect dated.pool.count == pooled and dated.lone[0].count == young + 1 - pooled
 }

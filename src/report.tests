@@ -1,7 +1,7 @@
 import clock { FakeClock }
-import file_details
 import system { FakeDisk }
 import ./ages { day }
+import ./fake_files { days_ago, make_file, set_date, worded }
 
 with Fs, Disk, FileInfo, FileControl = FakeDisk.new()
 
@@ -29,10 +29,7 @@ fn make(sequences: [Sequence]) -> List<Int> {
   for sequence in sequences {
     for number in 0..sequence.size {
       days = sequence.newest + number * sequence.step
-      name = "{sequence.prefix.name}-{made.size}"
-      Fs.files["top/{name}"] = []
-      file_time = system.FileTime.of(Clock.now() - day * days)
-      file_details.set_times("top/{name}", file_time, file_time)
+      make_file("{sequence.prefix.name}-{made.size}", Clock.now() - day * days)
       made.push(days)
     }
   }
@@ -157,23 +154,6 @@ test "a top folder that can't be listed is named" {
     .contains("Couldn't read: 1 folder\n  ./: access is denied\nThe survey is incomplete")
 }
 
-fn make_file(path: Str, days: Int) {
-  Fs.files["top/{path}"] = []
-  set_age(path, days)
-}
-
-fn set_age(path: Str, days: Int) {
-  file_time = system.FileTime.of(Clock.now() - day * days - 1h)
-  top: Path = "top"
-  file_details.set_times(top.inside(path) else panic("it's inside"), file_time, file_time)
-}
-
-// No two numbers give names of one family.
-fn worded(number: Int) -> Text {
-  words = ["red", "lamp", "kitchen", "table", "garden", "window", "blue", "chair", "river", "stone"]
-  "{number.zero_pad(3)}".bytes.map(digit => words[digit - '0']).join("-")
-}
-
 // The lines between the files seen and the forecast, without the samples.
 fn section(top: Int) -> List<Text> {
   (_, rest) = text(survey.run("top"), top, none).cut_text("counting folders and links\n\n")
@@ -182,11 +162,11 @@ fn section(top: Int) -> List<Text> {
 }
 
 test "a place's entry has its lone files and its smaller families, and the rest is elsewhere" {
-  for number in 0..150 { make_file("page{number}.html", 400) }
-  for number in 0..120 { make_file("cache/{worded(number)}", number / 2) }
-  for number in 0..10 { make_file("cache/job{number}.out", 20 * number) }
-  make_file("cache/skewed", -9)
-  set_age("cache", 400)
+  for number in 0..150 { make_file("page{number}.html", days_ago(400)) }
+  for number in 0..120 { make_file("cache/{worded(number)}", days_ago(number / 2)) }
+  for number in 0..10 { make_file("cache/job{number}.out", days_ago(20 * number)) }
+  make_file("cache/skewed", days_ago(-9))
+  set_date("cache", days_ago(400))
   expect section(top: 1) == [
     "Where the leftover is:",
     "",
@@ -204,9 +184,12 @@ test "a place's entry has its lone files and its smaller families, and the rest 
 
 test "an entry leaves out the lone files if it has none, and their verdict if they're few" {
   lone = each(0, 1)
-  for number in 0..100 { make_file("page{number}.html", 400) }
-  for number in 0..100 { make_file("mail/{worded(number / 10)}.{number}", 400) }
-  for number in 0..lone { make_file("mail/{worded(number)}", 400) }
+  for number in 0..100 { make_file("page{number}.html", days_ago(400)) }
+  for number in 0..100 {
+    make_file("mail/{worded(number / 10)}.{number}", days_ago(400))
+  }
+
+  for number in 0..lone { make_file("mail/{worded(number)}", days_ago(400)) }
   lines = section(top: 1).map(line => line.trim_start())
   expect lines[3..4 + lone]
     == List.filled(lone, "1 lone file") + ["100 files in 10 smaller families"]
@@ -217,17 +200,17 @@ test "an entry leaves out the lone files if it has none, and their verdict if th
 }
 
 test "a place's path can't forge a line" {
-  for number in 0..100 { make_file("notes\n\\/{worded(number)}", 400) }
+  for number in 0..100 { make_file("notes\n\\/{worded(number)}", days_ago(400)) }
   expect section(top: 10)[2] == `100  99.0%  notes\x0a\\/`
 }
 
 test "a place's entry and the leftover note their files from later days too" {
   for number in 0..103 {
-    make_file("cache/{worded(number)}", if number < 100 { 30 } else { 2 })
+    make_file("cache/{worded(number)}", days_ago(if number < 100 { 30 } else { 2 }))
   }
 
-  make_file("readme", 2)
-  set_age("cache", 400)
+  make_file("readme", days_ago(2))
+  set_date("cache", days_ago(400))
   date = time.date(Clock.now() - day * 10)
   notes = text(survey.run("top", as_of: date), 10, none)
     .lines()

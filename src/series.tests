@@ -1,12 +1,9 @@
-import ./ages { Ages, Vantage }
-
-const now = Moment.from_seconds(1_800_000_000)
+import ./histories { history_of, history_of_ages, on_day }
 
 // A family whose files all came `days` ago.
 fn batch(key: Str, size: Int, days: Int) -> Group {
-  var ages = Ages.new()
-  for _ in 0..size { ages.add(now - day * days - 1h, Vantage { now }) }
-  Group { folder: shapes.folder_key_of(key), history: ages.past, key: copy key.bytes }
+  history = history_of([on_day(days, size)])
+  Group { folder: shapes.folder_key_of(key), history, key: copy key.bytes }
 }
 
 // An album of ten photos at each of these ages.
@@ -42,9 +39,7 @@ test "a series leaves out a batch in another folder, of another kind, or far lar
 test "a family that took a day, or may still be coming, isn't a batch" {
   (newest, oldest, size) =
     each((day * 2, day * 3, 40), (day * 2, day * 3 - 1s, 42), (1h, 2h, 40), (1h, 119m, 42))
-  var ages = Ages.new()
-  for age in [newest, oldest] { ages.add(now - age, Vantage { now }) }
-  other = Group { ..batch("albums/other.jpg", 0, 0), history: ages.past }
+  other = Group { ..batch("albums/other.jpg", 0, 0), history: history_of_ages([newest, oldest]) }
   expect sizes(albums("albums/", [1, 2, 3, 4]) + [other]) == [size]
 }
 

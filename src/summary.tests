@@ -1,9 +1,8 @@
 import ./ages { day }
 import ./census { Census }
+import ./histories { now }
 import ./shapes { Shape }
 import ./walk { Trail }
-
-const now = Moment.from_seconds(1_800_000_000)
 
 // One file on each day, going back from `newest` days ago. A negative age is in the future.
 data Daily { prefix: Str, size: Int, newest: Int }

@@ -1,8 +1,8 @@
-import file_details
 import io
 import system { FakeDisk }
 import time
 import ./ages { day }
+import ./fake_files { make_file }
 import ./forecast { Gain }
 import ./summary
 
@@ -84,11 +84,7 @@ test "whichever call fails, a survey that says it's complete has seen and dated 
     or (dated == 6 and found.omissions.unreadable.count == 1)
 }
 
-fn make(name: Str, age: Duration) {
-  Fs.files["top/{name}"] = []
-  file_time = system.FileTime.of(Clock.now() - age)
-  file_details.set_times("top/{name}", file_time, file_time)
-}
+fn make(name: Str, age: Duration) { make_file(name, Clock.now() - age) }
 
 // No two of these names are in one family.
 fn make_lone_files(first: Int, count: Int, age: Duration) {

@@ -1,5 +1,6 @@
 import system { FakeDisk }
 import time
+import ./fake_files { set_date }
 
 with Fs, Disk, FileInfo, FileControl = FakeDisk.new()
 
@@ -133,12 +134,6 @@ fn Named.name(self) -> Text {
     .replace("D", date.day.zero_pad(2))
 }
 
-fn set_date(path: Str, date: Moment) {
-  top: Path = "top"
-  file_time = system.FileTime.of(date)
-  file_details.set_times(top.inside(path) else panic("it's inside"), file_time, file_time)
-}
-
 test "nothing is older than the copies that it's in, and nothing else is redated" (
   folders: Nesting,
   file: Named,
@@ -153,7 +148,7 @@ test "nothing is older than the copies that it's in, and nothing else is redated
   var path = start, date = modified, expected = List<Moment?>()
   for folder in folders {
     path.add("{folder.name()}/")
-    set_date(path.trim_suffix("/"), modified)
+    set_date(path, modified)
     if folder.naming.is_copy and folder.days >= 0 { date = max(date, folder.date().start_of_day()) }
     expected.push(date)
   }
