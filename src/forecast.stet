@@ -1,5 +1,6 @@
 // Works out when a limit on files would fill.
-import ./growth { Growth, pace_days }
+import ./growth { Growth }
+import ./pacing { pace_days }
 
 const min_busy_day_size = 20
 

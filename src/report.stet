@@ -2,7 +2,8 @@
 import time
 import ./breakdown { Breakdown, Entry }
 import ./forecast { Filling, Gain }
-import ./growth { Growth, pace_days }
+import ./growth { Growth }
+import ./pacing { pace_days }
 import ./shapes { Shape }
 import ./summary { Summary }
 import ./survey { Survey }

@@ -1,7 +1,8 @@
 // Finds batches that keep coming under new names, such as each day's album. Each is a family that
 // has stopped, so only the series shows the growth.
 import ./ages { History, day, history_days }
-import ./growth { Finding, Growth, pace_days }
+import ./growth { Finding, Growth }
+import ./pacing { pace_days }
 import ./past { Group }
 import ./shapes
 import ./shortlist { Key }

@@ -1,6 +1,6 @@
 // Puts names and amounts into words.
 import ./ages { day }
-import ./growth { pace_days }
+import ./pacing { pace_days }
 
 // Whoever can write in the account chooses its names, so none may steer the terminal or forge a
 // line. The escapes are those of a shell's $'…' quotes.
