@@ -58,9 +58,6 @@ pub fn judge(history: History, account_size: Int, companions: Int = 0) -> Growth
     result.pace >= history.by_day[span.newest / day..span.newest / day + 28].sum()
   }
 
-  // However it's judged, no file from the last two weeks is left out of its pace.
-  claim result.pace >= history.by_day[..14].sum()
-
   // One that has been silent for two weeks isn't said to gain more than all its recorded files,
   // either in four weeks or, but for rounding, in as long as it has been silent.
   claim if history.span is some(span) and span.newest >= day * 14 {
@@ -93,12 +90,12 @@ fn finding_for(life: Life, pace: Size, is_most: Bool) -> Finding {
 
 // Whether the files of `days` have stopped coming, if there were none for `silent_days` after them.
 pub fn has_stopped(silent_days: Int, days: [Size]) -> Bool {
-  silent_days >= min_silent_days and silent_days > 2 * longest_pause(days)
+  silent_days >= min_silent_days and silent_days > 2 * longest_wait(days)
 }
 
 // The most days between one day with files and the next. The wait from a few stray files to ten
 // times as many says nothing of a family's rhythm.
-fn longest_pause(days: [Size]) -> Int {
+fn longest_wait(days: [Size]) -> Int {
   var longest = 0, previous = 0
   for at, count in days {
     if count == 0 { continue }

@@ -22,7 +22,7 @@ test "the latest batch of a weekly or monthly job isn't a flood" {
   expect judged([Run { size: 300, oldest: 400, step: 30 }]).pace == 300
 }
 
-test "a family is abandoned after two weeks of silence, or two of its own pauses" {
+test "a family is abandoned after two weeks of silence, or twice its longest wait" {
   expect judged([Run { size: 10, newest: each(14, 127, 128, 5000), oldest: 5100 }])
     == Growth { finding: :silent }
   expect judged([Run { size: 9, newest: 60, oldest: 400, step: 30 }]).finding == :piling_up

@@ -13,7 +13,19 @@ pub const min_silent_days = 14
 // Fewer files than this may bunch together by chance.
 pub const min_surge_size = 20
 
-// A periodic job's run is shorter than this.
+// A periodic job's run takes no longer than this.
+const max_run_days = 7
+
+// A day of a run has over this many times the files of any day since. Files that come at more than
+// a tenth of its rate are taken for the job itself, which has slowed down.
+const run_contrast = 10
+
+// A job is given up after this many cycles without a run, so that one which has stopped doesn't
+// stay in the forecast. A silent family is given twice its longest wait too.
+const max_waited_cycles = 2
+
+// A pause is taken for a block only if the family worked on this many days just before it, or
+// since. One that works in shorter spells is taken to rest by itself.
 const min_factory_days = 14
 
 // A day or two of files may be just a batch.
@@ -107,27 +119,29 @@ fn periodic_pace(days: [Size], silent_days: Size) -> Size {
   for at, count in days {
     invariant pace == 0 or (pace - 1) * silent_days < days.sum() * 28
 
-    least = max(min_surge_size, 10 * busiest + 1)
+    least = max(min_surge_size, run_contrast * busiest + 1)
     busiest = max(busiest, count)
     if at == 0 or count < least { continue }
 
     cycle = cycle_of(days[at..], least) else continue
     waited = silent_days + at
-    if at > cycle + week_days or waited > 2 * cycle { continue }
+    was_overdue = at > cycle + week_days  // when the newest file came
+    if was_overdue or waited > max_waited_cycles * cycle { continue }
     pace = max(pace, pace_over(days[at..at + cycle].sum(), max(cycle, waited)))
   }
 
   min(pace, days.sum())
 }
 
-// The days from the end of one run to the end of the next, if the latest took a week at most.
+// The days from the end of one run to the end of the next, if the latest was short enough for a
+// run.
 fn cycle_of(days: [Size], least: Int) -> Size? {
   pause = try latest_pause(days, least)
-  if pause.newer < week_days { pause.older } else { none }
+  if pause.newer < max_run_days { pause.older } else { none }
 }
 
 // The pace since a factory started again, as after its limit was raised, or 0 if it hasn't lately.
-// A full account may let a few files through, so a day with a few isn't a working one.
+// A full account may let a few files through, so a working day has over a tenth of a busy one's.
 fn restarted_pace(days: [Size]) -> Size {
   busiest = days.first_items(week_days).max() else return 0
   least = busiest / 10 + 1
