@@ -1,15 +1,15 @@
 // Counts files exactly, under the families on a shortlist or else as leftovers.
 import ./ages { Vantage, is_too_late }
 import ./leftovers { Leftovers, Pile }
-import ./past { Group, Past, is_large }
+import ./past { DatedFamily, Past, is_large }
 import ./shapes { Shape, Template }
 import ./shortlist { Key, Shortlist }
 import ./tally { Tally }
 
 pub data Family { template: Template, tally: Tally }
 
-pub fn Family.group(self) -> Group {
-  Group { folder: @template.folder_key(), history: @tally.ages.past, key: @template.key() }
+pub fn Family.dated(self) -> DatedFamily {
+  DatedFamily { key: @template.key(), history: @tally.ages.past }
 }
 
 // How many of the files with these keys are in the family of `key`.
@@ -112,8 +112,8 @@ pub fn Census.add(edit self, file: Shape, date: Moment?, vantage: Vantage, pile:
     tally.add(file.path, date, vantage)
     @families[file.key] = Family { template: Template.of(file), tally }
     prove @families.values() == (old @families).values() + [@families[file.key]]
-    prove groups(@families.values())
-      == groups((old @families).values()) + groups([@families[file.key]])
+    prove dated_families(@families.values())
+      == dated_families((old @families).values()) + dated_families([@families[file.key]])
   } else {
     @leftovers.add(pile, file.path, date, vantage)
     @unexpected.offer(file.key)
@@ -165,22 +165,24 @@ pub fn Census.disagrees_with(self, earlier: Shortlist, rarity: Size) -> Bool {
   false
 }
 
-// The folders and ages of those families that have a file dated in the past.
-pub spec fn groups(families: [Family]) -> [Group] {
-  families.map(family => family.group()).filter(group => group.history.count > 0)
+// The keys and ages of those families that have a file dated in the past.
+pub spec fn dated_families(families: [Family]) -> [DatedFamily] {
+  families.map(family => family.dated()).filter(family => family.history.count > 0)
 }
 
 pub spec fn Census.has_same_past(self, other: Census) -> Bool {
-  groups(@families.values()) == groups(other.families.values())
-    and @leftovers.groups() == other.leftovers.groups()
+  dated_families(@families.values()) == dated_families(other.families.values())
+    and @leftovers.dated() == other.leftovers.dated()
 }
 
-pub fn Census.past(self, rarity: Int) -> Past { Past.of(@groups(), @leftovers.groups(), rarity) }
+pub fn Census.past(self, rarity: Int) -> Past {
+  Past.of(@dated_families(), @leftovers.dated(), rarity)
+}
 
-fn Census.groups(self) -> List<Group> {
-  claim result == groups(@families.values())
+fn Census.dated_families(self) -> List<DatedFamily> {
+  claim result == dated_families(@families.values())
 
-  @families.values().map(family => family.group()).filter(group => group.history.count > 0)
+  @families.values().map(family => family.dated()).filter(family => family.history.count > 0)
 }
 
 pub type Counts {
@@ -204,8 +206,8 @@ pub spec fn has_family(families: [Family], key: Key) -> Bool {
   any family in families { family.template.key() == key }
 }
 
-pub spec fn judged_alone(families: [Family], dated: Past) -> [Group] {
-  groups(families).filter(group => dated.is_judged_alone(group.history))
+pub spec fn judged_alone(families: [Family], dated: Past) -> [DatedFamily] {
+  dated_families(families).filter(family => dated.is_judged_alone(family.history))
 }
 
 proof fn one_more_family(families: [Family], family: Family, dated: Past) {
@@ -215,7 +217,7 @@ proof fn one_more_family(families: [Family], family: Family, dated: Past) {
     judged_alone([family], dated).is_empty()
   }
 
-  prove groups(families + [family]) == groups(families) + groups([family])
+  prove dated_families(families + [family]) == dated_families(families) + dated_families([family])
 }
 
 // Keeps the families that have more than one in `rarity` of the files, or of those that are dated

@@ -1,7 +1,7 @@
 // Counts the files that are in no family, by where they lie. Only a few folders are watched, and a
 // file is counted under the deepest of those above it, or else under the top folder.
 import ./ages { Vantage }
-import ./past { Group }
+import ./past { DatedPile }
 import ./shapes { Shape, Template }
 import ./shortlist { Key }
 import ./tally { Tally }
@@ -23,8 +23,8 @@ pub fn Leftovers.new(watched: [Key]) -> Leftovers {
 
 pub spec fn Leftovers.count(self) -> Int { @piles.sum(pile => pile.tally.count()) }
 
-pub fn Leftovers.groups(self) -> List<Group> {
-  @piles.map(pile => Group { folder: pile.folder, history: pile.tally.ages.past })
+pub fn Leftovers.dated(self) -> List<DatedPile> {
+  @piles.map(pile => DatedPile { folder: pile.folder, history: pile.tally.ages.past })
 }
 
 fn Leftovers.position_of(self, folder: [u8]) -> Size {

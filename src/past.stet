@@ -4,6 +4,7 @@ import ./ages { History }
 import ./growth { Growth }
 import ./places { Load }
 import ./series
+import ./shapes
 import ./shortlist { Key }
 
 // Fewer files than this aren't a family, however small the account is.
@@ -16,8 +17,13 @@ pub fn is_large(count: Int, total: Int, rarity: Int) -> Bool {
   count >= min_family_size and count * rarity > total
 }
 
-// The ages of some files that lie in `folder`, or below it. They have a `key` if they're a family.
-pub data Group { folder: Key, history: History, key: Key = [] }
+// The ages of a family's files.
+pub data DatedFamily { key: Key, history: History }
+
+pub fn DatedFamily.folder(self) -> [u8] { shapes.folder_key_of(@key) }
+
+// The ages of some files that lie in `folder`, or below it, and aren't judged as a family.
+pub data DatedPile { folder: Key, history: History }
 
 pub type Past {
   pub readonly count: Int,
@@ -31,27 +37,29 @@ pub type Past {
 }
   claim @lone.size == @places.size
 
-// `piles` has the other files, with a group for each folder that may be a place.
-pub fn Past.of(families: [Group], piles: [Group], rarity: Int) -> Past {
-  claim result.count == files_in(families) + files_in(piles)
+// `piles` has the other files, with one for each folder that may be a place.
+pub fn Past.of(families: [DatedFamily], piles: [DatedPile], rarity: Int) -> Past {
+  claim result.count == files_in_families(families) + files_in(piles)
   claim result.rarity == rarity
 
   // Each file is judged once: with its family, with its place, or else in the pool.
   claim result.pool.count
       + result.lone.sum(history => history.count)
-      + files_in(families.filter(family => result.is_judged_alone(family.history)))
+      + files_in_families(families.filter(family => result.is_judged_alone(family.history)))
     == result.count
 
   count = families.sum(family => family.history.count) + piles.sum(pile => pile.history.count)
   chosen = choose_places(families, piles, count, rarity)
-  loose = families.filter(family => not is_large(family.history.count, count, rarity)) + piles
+  unjudged = families.filter(family => not is_large(family.history.count, count, rarity))
+  loose =
+    unjudged.map(family => DatedPile { folder: family.folder(), history: family.history }) + piles
   var lone = List.filled(chosen.size, History.new()), pool = History.new()
-  for done, group in loose {
+  for done, pile in loose {
     invariant lone.size == chosen.size
     invariant pool.count + lone.sum(each => each.count) == files_in(loose[..done])
 
-    edit history = if places.find(chosen, group.folder) is some(at) { lone[at] } else { pool }
-    history.absorb(group.history)
+    edit history = if places.find(chosen, pile.folder) is some(at) { lone[at] } else { pool }
+    history.absorb(pile.history)
   }
 
   for at in 0..chosen.size {
@@ -65,14 +73,19 @@ pub fn Past.of(families: [Group], piles: [Group], rarity: Int) -> Past {
 
   (flood_sizes, shares) =
     judge_series(families.filter(family => is_large(family.history.count, count, rarity)), count)
-  busiest_day = busiest_day_of(families + piles)
+  busiest_day =
+    busiest_day_of(families.map(family => family.history) + piles.map(pile => pile.history))
   Past { count, rarity, places: chosen, lone, pool, busiest_day, flood_sizes, shares }
 }
 
-spec fn files_in(groups: [Group]) -> Int { groups.sum(group => group.history.count) }
+spec fn files_in(piles: [DatedPile]) -> Int { piles.sum(pile => pile.history.count) }
+
+spec fn files_in_families(families: [DatedFamily]) -> Int {
+  families.sum(family => family.history.count)
+}
 
 // Judges each series as one family. Returns `flood_sizes` too, since a series may be a new flood.
-fn judge_series(families: [Group], total: Int) -> (List<Size>, Map<Key, Growth>) {
+fn judge_series(families: [DatedFamily], total: Int) -> (List<Size>, Map<Key, Growth>) {
   found = series.find(families)
   flood_sizes = flood_sizes_of(families.map(family => family.history))
     + flood_sizes_of(found.map(each => each.history))
@@ -90,12 +103,17 @@ fn flood_sizes_of(histories: [History]) -> List<Size> {
 }
 
 // A family with a large share of the account is left aside, since it says where it is by itself.
-fn choose_places(families: [Group], piles: [Group], total: Int, rarity: Int) -> List<Key> {
+fn choose_places(
+  families: [DatedFamily],
+  piles: [DatedPile],
+  total: Int,
+  rarity: Int,
+) -> List<Key> {
   var loads = piles.map(pile => Load { folder: pile.folder, count: pile.history.count })
   for family in families {
     count = family.history.count
     is_left_aside = is_large(count, total, rarity) and places.is_large_share(count, total)
-    if not is_left_aside { loads.push(Load { folder: family.folder, count }) }
+    if not is_left_aside { loads.push(Load { folder: family.folder(), count }) }
   }
 
   places.choose(piles.map(pile => pile.folder), loads, total)
@@ -116,19 +134,19 @@ fn divide(lone: History, total: Int, rarity: Int) -> (History, History) {
   if aged.count * 100 < lone.count { (young, aged) } else { (lone, History.new()) }
 }
 
-spec fn files_aged(groups: [Group], days: Int) -> Int {
-  groups.sum(group => group.history.by_day.get(days) else 0)
+spec fn files_aged(histories: [History], days: Int) -> Int {
+  histories.sum(history => history.by_day.get(days) else 0)
 }
 
-fn busiest_day_of(groups: [Group]) -> Size {
-  claim every days in 0..14 { files_aged(groups, days) <= result }
-  claim any days in 0..14 { files_aged(groups, days) == result }
+fn busiest_day_of(histories: [History]) -> Size {
+  claim every days in 0..14 { files_aged(histories, days) <= result }
+  claim any days in 0..14 { files_aged(histories, days) == result }
 
   var account = History.new()
-  for at, group in groups {
-    invariant every days in 0..14 { account.by_day[days] == files_aged(groups[..at], days) }
+  for at, history in histories {
+    invariant every days in 0..14 { account.by_day[days] == files_aged(histories[..at], days) }
 
-    account.absorb(group.history)
+    account.absorb(history)
   }
 
   account.by_day[..recent_days].max() else panic("there are recent days")
@@ -138,7 +156,7 @@ pub fn Past.is_judged_alone(self, family: History) -> Bool {
   is_large(family.count, @count, @rarity)
 }
 
-pub fn Past.judge(self, family: Group) -> Growth {
+pub fn Past.judge(self, family: DatedFamily) -> Growth {
   claim if not @is_judged_alone(family.history) { result.pace == 0 }
 
   history = family.history

@@ -3,7 +3,7 @@
 import ./ages { History, day, history_days }
 import ./growth { Finding, Growth }
 import ./pacing { pace_days }
-import ./past { Group }
+import ./past { DatedFamily }
 import ./shapes
 import ./shortlist { Key }
 
@@ -11,15 +11,15 @@ import ./shortlist { Key }
 const min_batch_days = 4
 
 // `history` has the files of all the batches.
-pub data Series { batches: List<Group>, history: History }
+pub data Series { batches: List<DatedFamily>, history: History }
 
 // From the deepest folders up, a folder takes the remaining batches below it that have one
 // extension, if they make a series. That keeps a cache or an old site out of a series beside it.
-pub fn find(families: [Group]) -> List<Series> {
+pub fn find(families: [DatedFamily]) -> List<Series> {
   var found = List<Series>(), left = families.filter(family => growth.is_batch(family.history))
-  deepest = left.map(batch => batch.folder.count(byte => byte == '/')).max() else return []
+  deepest = left.map(batch => batch.folder().count(byte => byte == '/')).max() else return []
   for depth in reverse 0..=deepest {
-    groups = left.group_by(batch => (folder_at(batch.folder, depth), extension_of(batch.key)))
+    groups = left.group_by(batch => (folder_at(batch.folder(), depth), extension_of(batch.key)))
     left.clear()
     for (folder, _), unsorted in groups {
       // The largest comes last, whatever the order of the listing.
@@ -50,7 +50,7 @@ fn extension_of(key: [u8]) -> List<u8> {
 }
 
 // A batch that's over ten times as large as any other is taken for a one-off import.
-fn without_lone_batch(by_size: [Group]) -> [Group] {
+fn without_lone_batch(by_size: [DatedFamily]) -> [DatedFamily] {
   [.., second, largest] = by_size else return by_size
   if largest.history.count > 10 * second.history.count {
     by_size[..by_size.size - 1]
@@ -65,7 +65,7 @@ fn age_in_days(history: History) -> Int {
 }
 
 // One more batch doesn't bring back a series that had stopped.
-fn is_series(batches: [Group]) -> Bool {
+fn is_series(batches: [DatedFamily]) -> Bool {
   var days: [Size; history_days] = [0; history_days]
   for batch in batches {
     age = age_in_days(batch.history)
@@ -76,7 +76,7 @@ fn is_series(batches: [Group]) -> Bool {
   ages.size >= min_batch_days and not growth.has_stopped(ages[1] - ages[0], days[ages[1]..])
 }
 
-fn Series.of(batches: [Group]) -> Series {
+fn Series.of(batches: [DatedFamily]) -> Series {
   var history = History.new()
   for batch in batches { history.absorb(batch.history) }
   Series { batches, history }

@@ -1,17 +1,16 @@
 import ./histories { history_of, history_of_ages, on_day }
 
 // A family whose files all came `days` ago.
-fn batch(key: Str, size: Int, days: Int) -> Group {
-  history = history_of([on_day(days, size)])
-  Group { folder: shapes.folder_key_of(key), history, key: copy key.bytes }
+fn batch(key: Str, size: Int, days: Int) -> DatedFamily {
+  DatedFamily { key: copy key.bytes, history: history_of([on_day(days, size)]) }
 }
 
 // An album of ten photos at each of these ages.
-fn albums(folder: Str, ages: [Int]) -> List<Group> {
+fn albums(folder: Str, ages: [Int]) -> List<DatedFamily> {
   ages.map(days => batch("{folder}{days}/photo.jpg", 10, days))
 }
 
-fn sizes(families: [Group]) -> List<Int> { find(families).map(each => each.history.count) }
+fn sizes(families: [DatedFamily]) -> List<Int> { find(families).map(each => each.history.count) }
 
 test "a series has batches on four days of the last 128" {
   expect sizes(albums(each("", "albums/"), [30, 61, 91, 127, 400])) == [50]
@@ -39,7 +38,7 @@ test "a series leaves out a batch in another folder, of another kind, or far lar
 test "a family that took a day, or may still be coming, isn't a batch" {
   (newest, oldest, size) =
     each((day * 2, day * 3, 40), (day * 2, day * 3 - 1s, 42), (1h, 2h, 40), (1h, 119m, 42))
-  other = Group { ..batch("albums/other.jpg", 0, 0), history: history_of_ages([newest, oldest]) }
+  other = DatedFamily { key: "albums/other.jpg", history: history_of_ages([newest, oldest]) }
   expect sizes(albums("albums/", [1, 2, 3, 4]) + [other]) == [size]
 }
 

@@ -106,11 +106,11 @@ pub spec fn expected_lone_gain(dated: Past) -> Int {
 }
 
 spec fn worst_gain(families: [Family], dated: Past) -> Int {
-  census.judged_alone(families, dated).sum(group => dated.judge(group).pace)
+  census.judged_alone(families, dated).sum(family => dated.judge(family).pace)
 }
 
 spec fn expected_gain(families: [Family], dated: Past) -> Int {
-  census.judged_alone(families, dated).sum(group => Gain.of(dated.judge(group)).expected)
+  census.judged_alone(families, dated).sum(family => Gain.of(dated.judge(family)).expected)
 }
 
 // The largest comes first.
@@ -136,7 +136,7 @@ fn judge_families(counts: Counts) -> List<Row> {
       template: family.template.bytes(),
       folder: family.template.folder_key(),
       tally: family.tally,
-      growth: counts.past.judge(family.group()),
+      growth: counts.past.judge(family.dated()),
     })
   }
 
