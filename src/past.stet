@@ -1,9 +1,10 @@
 // Decides which files are judged together. That changes the growth, so it's decided from the files
 // that are dated in the past alone, and this module never learns of any others.
 import ./ages { History }
+import ./floods { Floods }
 import ./growth { Growth }
 import ./places { Load }
-import ./series
+import ./series { Series }
 import ./shapes
 import ./shortlist { Key }
 
@@ -28,12 +29,13 @@ pub data DatedPile { folder: Key, history: History }
 pub type Past {
   pub readonly count: Int,
   pub readonly rarity: Int,
-  pub readonly places: List<Key>,  // the deepest first
+  pub readonly places: List<Key>,    // the deepest first
   pub readonly lone: List<History>,  // for each place, the files that are judged as one family
-  pub readonly pool: History,  // the files that aren't judged with a family or a place
-  pub readonly busiest_day: Size,  // the most files of one recent age, in the whole account
-  flood_sizes: List<Size>,  // of the judged families and the series that may be a new flood
-  shares: Map<Key, Growth>,  // of the families that are batches in a series
+  pub readonly pool: History,        // the files that aren't judged with a family or a place
+  pub readonly busiest_day: Size,    // the most files of one recent age, in the whole account
+  family_floods: Floods,             // among the judged families and the series
+  all_floods: Floods,                // among those and the places' lone files
+  shares: Map<Key, Growth>,          // of the families that are batches in a series
 }
   claim @lone.size == @places.size
 
@@ -66,16 +68,28 @@ pub fn Past.of(families: [DatedFamily], piles: [DatedPile], rarity: Int) -> Past
     invariant lone.size == chosen.size
     invariant pool.count + lone.sum(each => each.count) == files_in(loose)
 
-    (judged, pooled) = divide(lone[at], count, rarity)
+    (kept, pooled) = divide(lone[at], count, rarity)
     pool.absorb(pooled)
-    lone[at] = judged
+    lone[at] = kept
   }
 
-  (flood_sizes, shares) =
-    judge_series(families.filter(family => is_large(family.history.count, count, rarity)), count)
-  busiest_day =
-    busiest_day_of(families.map(family => family.history) + piles.map(pile => pile.history))
-  Past { count, rarity, places: chosen, lone, pool, busiest_day, flood_sizes, shares }
+  judged = families.filter(family => is_large(family.history.count, count, rarity))
+  all_series = series.find(judged)
+  family_floods = Floods.among(judged.map(family => family.history))
+    .plus(Floods.among(all_series.map(each => each.history)))
+  Past {
+    count,
+    rarity,
+    places: chosen,
+    lone,
+    pool,
+    busiest_day: busiest_day_of(
+      families.map(family => family.history) + piles.map(pile => pile.history)
+    ),
+    family_floods,
+    all_floods: family_floods.plus(Floods.among(lone)),
+    shares: judge_series(all_series, count, family_floods),
+  }
 }
 
 spec fn files_in(piles: [DatedPile]) -> Int { piles.sum(pile => pile.history.count) }
@@ -84,22 +98,15 @@ spec fn files_in_families(families: [DatedFamily]) -> Int {
   families.sum(family => family.history.count)
 }
 
-// Judges each series as one family. Returns `flood_sizes` too, since a series may be a new flood.
-fn judge_series(families: [DatedFamily], total: Int) -> (List<Size>, Map<Key, Growth>) {
-  found = series.find(families)
-  flood_sizes = flood_sizes_of(families.map(family => family.history))
-    + flood_sizes_of(found.map(each => each.history))
+// Judges each series as one family, and gives each of its batches a share.
+fn judge_series(all_series: [Series], total: Int, floods: Floods) -> Map<Key, Growth> {
   var shares = Map<Key, Growth>()
-  for each in found {
-    whole = growth.judge(each.history, total, companions(each.history, flood_sizes))
+  for each in all_series {
+    whole = growth.judge(each.history, total, floods.companions_of(each.history))
     for at, share in each.shares(whole) { shares[each.batches[at].key] = share }
   }
 
-  (flood_sizes, shares)
-}
-
-fn flood_sizes_of(histories: [History]) -> List<Size> {
-  histories.filter(history => growth.may_be_new_flood(history)).map(history => history.count)
+  shares
 }
 
 // A family with a large share of the account is left aside, since it says where it is by itself.
@@ -156,6 +163,7 @@ pub fn Past.is_judged_alone(self, family: History) -> Bool {
   is_large(family.count, @count, @rarity)
 }
 
+// The family has to be one of the account's.
 pub fn Past.judge(self, family: DatedFamily) -> Growth {
   claim if not @is_judged_alone(family.history) { result.pace == 0 }
 
@@ -164,19 +172,12 @@ pub fn Past.judge(self, family: DatedFamily) -> Growth {
     return Growth { finding: if history.count == 0 { :no_dates } else { :few_dates } }
   }
 
-  @shares.get(family.key) else growth.judge(history, @count, companions(history, @flood_sizes))
+  @shares.get(family.key) else growth.judge(history, @count, @family_floods.companions_of(history))
 }
 
 // Judges one of `lone`. The verdict is unknown if the place has too few lone files.
 pub fn Past.judge_lone(self, files: History) -> Growth {
-  growth.judge(files, @count, companions(files, @flood_sizes + flood_sizes_of(@lone)))
-}
-
-// A job that makes several files starts several families. A much larger family is taken for another
-// job's, so that a flood doesn't carry every small steady family along with it.
-fn companions(family: History, flood_sizes: [Size]) -> Int {
-  if not growth.may_be_new_flood(family) { return 0 }
-  flood_sizes.filter(size => size <= 2 * family.count).sum() - family.count
+  growth.judge(files, @count, @all_floods.companions_of(files))
 }
 
 // The pool may hide a factory whose names weren't recognized, so it's judged too.
