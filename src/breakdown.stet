@@ -11,14 +11,14 @@ const min_entry_size = 100
 // A place's part of the leftover: its lone files, and its families that aren't listed.
 pub data Entry {
   template: List<u8>,
-  lone_growth: Growth,
+  lone_growth: Growth?,  // none if its lone files are too few to be judged by themselves
   tally: Tally = Tally.new(),
   lone_count: Int = 0,
   family_count: Int = 0,
   family_gain: Gain = Gain {},
 }
 
-pub fn Entry.gain(self) -> Gain { Gain.of(@lone_growth).plus(@family_gain) }
+pub fn Entry.gain(self) -> Gain { Gain.if_judged(@lone_growth).plus(@family_gain) }
 
 pub data Breakdown { entries: List<Entry>, elsewhere: Tally, elsewhere_gain: Gain }
 
@@ -31,7 +31,7 @@ pub spec fn Breakdown.expected_gain(self) -> Int {
 spec fn count_of(entries: [Entry]) -> Int { entries.sum(entry => entry.tally.count()) }
 
 spec fn expected_gain_of(entries: [Entry]) -> Int {
-  entries.sum(entry => Gain.of(entry.lone_growth).expected + entry.family_gain.expected)
+  entries.sum(entry => Gain.if_judged(entry.lone_growth).expected + entry.family_gain.expected)
 }
 
 // `unlisted` has the families that are in the leftover.
@@ -70,14 +70,15 @@ fn all_entries(counts: Counts, unlisted: [Row]) -> List<Entry> {
     == expected_lone_gain(counts.past) + unlisted.sum(row => Gain.of(row.growth).expected)
 
   dated = counts.past
+  folders = dated.places.map(place => place.folder)
   var entries = List<Entry>()
-  for at, files in dated.lone {
+  for at, place in dated.places {
     invariant count_of(entries) == 0
     invariant expected_gain_of(entries)
-      == dated.lone[..at].sum(done => Gain.of(dated.judge_lone(done)).expected)
+      == dated.places[..at].sum(done => Gain.if_judged(dated.judge_lone(done)).expected)
 
-    template = template_of(counts, dated.places[at])
-    entries.push(Entry { template, lone_growth: dated.judge_lone(files) })
+    template = template_of(counts, place.folder)
+    entries.push(Entry { template, lone_growth: dated.judge_lone(place) })
   }
 
   entries.push(Entry { template: [], lone_growth: dated.judge_pool() })
@@ -85,7 +86,7 @@ fn all_entries(counts: Counts, unlisted: [Row]) -> List<Entry> {
   for at, pile in counts.piles {
     invariant count_of(entries) == counts.piles[..at].sum(done => done.tally.count())
 
-    edit entry = entries[places.find(dated.places, pile.folder) else dated.places.size]
+    edit entry = entries[places.find(folders, pile.folder) else dated.places.size]
     entry.tally.absorb(pile.tally)
     entry.lone_count += pile.tally.count()
   }
@@ -96,7 +97,7 @@ fn all_entries(counts: Counts, unlisted: [Row]) -> List<Entry> {
     invariant expected_gain_of(entries)
       == expected_lone_gain(dated) + unlisted[..at].sum(done => Gain.of(done.growth).expected)
 
-    edit entry = entries[places.find(dated.places, row.folder) else dated.places.size]
+    edit entry = entries[places.find(folders, row.folder) else dated.places.size]
     entry.tally.absorb(row.tally)
     entry.family_count += 1
     entry.family_gain = entry.family_gain.plus(Gain.of(row.growth))

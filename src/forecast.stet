@@ -17,6 +17,11 @@ pub fn Gain.of(growth: Growth) -> Gain {
   Gain { expected: if growth.finding.accumulates { growth.pace } else { 0 }, worst: growth.pace }
 }
 
+// Files that aren't judged by themselves have their gain counted with others.
+pub fn Gain.if_judged(growth: Growth?) -> Gain {
+  if growth is some(judged) { Gain.of(judged) } else { Gain {} }
+}
+
 pub fn Gain.plus(self, other: Gain) -> Gain {
   Gain { expected: @expected + other.expected, worst: @worst + other.worst }
 }

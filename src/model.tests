@@ -276,7 +276,7 @@ fn expect_same(summed: Summary, model: Model) {
     expect entry.tally.count() == files.size and entry.tally.ages.past == history_of(dated)
     expect entry.tally.sample_paths().all(path => files.any(file => file.path.bytes == path))
     expect entry.lone_count == files.count(file => not model.is_family(file.kind))
-    expect entry.lone_growth == (verdicts.places.get(place) else Growth { finding: :no_dates })
+    expect entry.lone_growth == verdicts.places.get(place)
     expect entry.family_count == kinds.size
     expect entry.family_gain == gain_of(kinds.filter_map(kind => verdicts.families.get(kind)))
   }
@@ -340,6 +340,6 @@ test "files from the future change no place, verdict or pace" (lots: Lots, skewe
   _ = make(lots + skewed.map(lot => Lot { ..lot, dating: :future }), Clock.now())
   after = survey.run("top", rarity: 25).counts
   expect after.seen == before.seen + skewed.sum(lot => lot.amount.files)
-  expect after.past.places == before.past.places and after.past.lone == before.past.lone
+  expect after.past.places == before.past.places
   expect summary.summarize(after, top: 10).gain == summary.summarize(before, top: 10).gain
 }

@@ -23,21 +23,22 @@ pub data DatedFamily { key: Key, history: History }
 
 pub fn DatedFamily.folder(self) -> [u8] { shapes.folder_key_of(@key) }
 
-// The ages of some files that lie in `folder`, or below it, and aren't judged as a family.
+// The ages of some files that lie in `folder`, or below it, and are in no family that's judged.
 pub data DatedPile { folder: Key, history: History }
+
+// `lone` has the files that are judged as the place's own family, or none if it has too few.
+pub data Place { folder: Key, lone: History? }
 
 pub type Past {
   pub readonly count: Int,
   pub readonly rarity: Int,
-  pub readonly places: List<Key>,    // the deepest first
-  pub readonly lone: List<History>,  // for each place, the files that are judged as one family
+  pub readonly places: List<Place>,  // the deepest first
   pub readonly pool: History,        // the files that aren't judged with a family or a place
   pub readonly busiest_day: Size,    // the most files of one recent age, in the whole account
   family_floods: Floods,             // among the judged families and the series
   all_floods: Floods,                // among those and the places' lone files
   shares: Map<Key, Growth>,          // of the families that are batches in a series
 }
-  claim @lone.size == @places.size
 
 // `piles` has the other files, with one for each folder that may be a place.
 pub fn Past.of(families: [DatedFamily], piles: [DatedPile], rarity: Int) -> Past {
@@ -46,48 +47,32 @@ pub fn Past.of(families: [DatedFamily], piles: [DatedPile], rarity: Int) -> Past
 
   // Each file is judged once: with its family, with its place, or else in the pool.
   claim result.pool.count
-      + result.lone.sum(history => history.count)
+      + lone_files_in(result.places)
       + files_in_families(families.filter(family => result.is_judged_alone(family.history)))
     == result.count
 
   count = families.sum(family => family.history.count) + piles.sum(pile => pile.history.count)
-  chosen = choose_places(families, piles, count, rarity)
   unjudged = families.filter(family => not is_large(family.history.count, count, rarity))
   loose =
     unjudged.map(family => DatedPile { folder: family.folder(), history: family.history }) + piles
-  var lone = List.filled(chosen.size, History.new()), pool = History.new()
-  for done, pile in loose {
-    invariant lone.size == chosen.size
-    invariant pool.count + lone.sum(each => each.count) == files_in(loose[..done])
-
-    edit history = if places.find(chosen, pile.folder) is some(at) { lone[at] } else { pool }
-    history.absorb(pile.history)
-  }
-
-  for at in 0..chosen.size {
-    invariant lone.size == chosen.size
-    invariant pool.count + lone.sum(each => each.count) == files_in(loose)
-
-    (kept, pooled) = divide(lone[at], count, rarity)
-    pool.absorb(pooled)
-    lone[at] = kept
-  }
+  (all_places, pool) =
+    distribute(loose, choose_places(families, piles, count, rarity), count, rarity)
 
   judged = families.filter(family => is_large(family.history.count, count, rarity))
   all_series = series.find(judged)
   family_floods = Floods.among(judged.map(family => family.history))
     .plus(Floods.among(all_series.map(each => each.history)))
+  all_floods = family_floods.plus(Floods.among(all_places.filter_map(place => place.lone)))
   Past {
     count,
     rarity,
-    places: chosen,
-    lone,
+    places: all_places,
     pool,
     busiest_day: busiest_day_of(
       families.map(family => family.history) + piles.map(pile => pile.history)
     ),
     family_floods,
-    all_floods: family_floods.plus(Floods.among(lone)),
+    all_floods,
     shares: judge_series(all_series, count, family_floods),
   }
 }
@@ -96,6 +81,10 @@ spec fn files_in(piles: [DatedPile]) -> Int { piles.sum(pile => pile.history.cou
 
 spec fn files_in_families(families: [DatedFamily]) -> Int {
   families.sum(family => family.history.count)
+}
+
+spec fn lone_files_in(all_places: [Place]) -> Int {
+  all_places.sum(place => place.lone?.count else 0)
 }
 
 // Judges each series as one family, and gives each of its batches a share.
@@ -126,15 +115,47 @@ fn choose_places(
   places.choose(piles.map(pile => pile.folder), loads, total)
 }
 
-// Divides a place's lone files into those that are judged as a family and those that are pooled.
-fn divide(lone: History, total: Int, rarity: Int) -> (History, History) {
-  // No file is lost, whatever its age.
-  claim result.0.count + result.1.count == lone.count
-  claim every days in 0..128 {
-    result.0.by_day[days] + result.1.by_day[days] == lone.by_day[days]
+// Gives each of the `chosen` folders its lone files. Returns those places, and the pool.
+fn distribute(
+  loose: [DatedPile],
+  chosen: [Key],
+  total: Int,
+  rarity: Int,
+) -> (List<Place>, History) {
+  claim lone_files_in(result.0) + result.1.count == files_in(loose)
+
+  var below = List.filled(chosen.size, History.new()), pool = History.new()
+  for done, pile in loose {
+    invariant below.size == chosen.size
+    invariant pool.count + below.sum(each => each.count) == files_in(loose[..done])
+
+    edit history = if places.find(chosen, pile.folder) is some(at) { below[at] } else { pool }
+    history.absorb(pile.history)
   }
 
-  if not is_large(lone.count, total, rarity) { return (History.new(), lone) }
+  var all_places = List<Place>()
+  for at, history in below {
+    invariant pool.count + lone_files_in(all_places) + below[at..].sum(each => each.count)
+      == files_in(loose)
+
+    (lone, pooled) = divide(history, total, rarity)
+    all_places.push(Place { folder: chosen[at], lone })
+    pool.absorb(pooled)
+  }
+
+  (all_places, pool)
+}
+
+// Divides a place's lone files into those that are judged as a family and those that are pooled.
+fn divide(lone: History, total: Int, rarity: Int) -> (History?, History) {
+  // No file is lost, whatever its age.
+  claim (result.0?.count else 0) + result.1.count == lone.count
+  claim every days in 0..128 {
+    (if result.0 is some(judged) { judged.by_day[days] } else { 0 }) + result.1.by_day[days]
+      == lone.by_day[days]
+  }
+
+  if not is_large(lone.count, total, rarity) { return (none, lone) }
 
   // One old index.html doesn't show that a cache is never cleaned.
   (young, aged) = lone.split()
@@ -175,8 +196,9 @@ pub fn Past.judge(self, family: DatedFamily) -> Growth {
   @shares.get(family.key) else growth.judge(history, @count, @family_floods.companions_of(history))
 }
 
-// Judges one of `lone`. The verdict is unknown if the place has too few lone files.
-pub fn Past.judge_lone(self, files: History) -> Growth {
+// The place has to be one of `places`. Returns none if it has too few lone files to judge.
+pub fn Past.judge_lone(self, place: Place) -> Growth? {
+  files = try place.lone
   growth.judge(files, @count, @all_floods.companions_of(files))
 }
 

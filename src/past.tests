@@ -15,12 +15,11 @@ fn DatedPile.named(self, name: Str) -> DatedFamily {
   DatedFamily { key: concat([@folder, name]), history: @history }
 }
 
-fn findings(dated: Past) -> List<(Text, growth.Finding)> {
-  List.filled_by(
-    dated.places.size,
-    at => (dated.places[at].utf8_lossy(), dated.judge_lone(dated.lone[at]).finding),
-  )
+fn findings(dated: Past) -> List<(Text, growth.Finding?)> {
+  dated.places.map(place => (place.folder.utf8_lossy(), dated.judge_lone(place)?.finding))
 }
+
+fn folders(dated: Past) -> List<Text> { dated.places.map(place => place.folder.utf8_lossy()) }
 
 test "a cache that's cleaned weekly isn't judged with the old site beside it" {
   dated = Past.of([], [ancient("", 2), ancient("site/", 600), daily("cache/", 50, 0, 6)], 5000)
@@ -32,7 +31,7 @@ test "a place's old files are pooled if they're under 1 in 100 of its lone files
   (young, age, pooled) = each((100, 35, 1), (100, 400, 1), (99, 35, 0), (100, 34, 0))
   cache = DatedPile { folder: "cache/", history: history_of([on_day(0, young), on_day(age, 1)]) }
   dated = Past.of([], [cache], 5000)
-  expect dated.pool.count == pooled and dated.lone[0].count == young + 1 - pooled
+  expect dated.pool.count == pooled and dated.places[0].lone?.count == young + 1 - pooled
 }
 
 test "a family is left aside if it has over 1 in 20 of the files" {
@@ -42,16 +41,16 @@ test "a family is left aside if it has over 1 in 20 of the files" {
     [ancient("", others - 1), ancient("site/", 1)],
     5000,
   )
-  expect dated.places.has("site/".bytes) == is_place
+  expect folders(dated).has("site/") == is_place
 }
 
 test "a family that isn't judged is never left aside, and goes with the lone files" {
   dated = Past.of([daily("notes/", 9, 0, 0).named("note")], [daily("notes/", 91, 0, 0)], 5000)
-  expect dated.places == ["notes/".bytes] and dated.lone[0].count == 100
+  expect folders(dated) == ["notes/"] and dated.places[0].lone?.count == 100
 }
 
 test "a place's lone files are pooled if they're too few for a family" {
-  (lone, finding, pooled) = each((9, growth.Finding.no_dates, 9), (10, :silent, 0))
+  (lone, finding, pooled) = each((10, some(growth.Finding.silent), 0), (9, none, 9))
   families = [
     ancient("", 1000).named("page"),
     ancient("mail/", 50).named("read"),

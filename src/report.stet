@@ -60,8 +60,7 @@ fn places(summed: Summary, as_of: time.Date?) -> List<Text> {
 fn contents(entry: Entry) -> List<Text> {
   var lines = List<Text>()
   if entry.lone_count > 0 {
-    is_judged = entry.lone_growth.finding.verdict is not :unknown
-    verdict = if is_judged { ", {judgment(entry.lone_growth)}" } else { "" }
+    verdict = if entry.lone_growth is some(judged) { ", {judgment(judged)}" } else { "" }
     lines.push(counted(entry.lone_count, "lone file") + verdict)
   }
 

@@ -92,16 +92,17 @@ pub fn summarize(counts: Counts, top: Int) -> Summary {
 // The gain of the files that aren't judged with a family.
 fn lone_gain(dated: Past) -> Gain {
   claim result.worst
-    == dated.lone.sum(files => dated.judge_lone(files).pace) + dated.judge_pool().pace
+    == dated.places.sum(place => dated.judge_lone(place)?.pace else 0) + dated.judge_pool().pace
   claim result.expected == expected_lone_gain(dated)
 
-  var gain = Gain.of(dated.judge_pool())
-  for files in dated.lone { gain = gain.plus(Gain.of(dated.judge_lone(files))) }
-  gain
+  gains = dated.places.map(place => Gain.if_judged(dated.judge_lone(place)))
+  Gain { expected: gains.sum(gain => gain.expected), worst: gains.sum(gain => gain.worst) }.plus(
+    Gain.of(dated.judge_pool())
+  )
 }
 
 pub spec fn expected_lone_gain(dated: Past) -> Int {
-  dated.lone.sum(files => Gain.of(dated.judge_lone(files)).expected)
+  dated.places.sum(place => Gain.if_judged(dated.judge_lone(place)).expected)
     + Gain.of(dated.judge_pool()).expected
 }
 
