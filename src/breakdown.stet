@@ -20,6 +20,17 @@ pub data Entry {
 
 pub fn Entry.gain(self) -> Gain { Gain.if_judged(@lone_growth).plus(@family_gain) }
 
+fn Entry.add_lone_files(edit self, files: Tally) {
+  @tally.absorb(files)
+  @lone_count += files.count()
+}
+
+fn Entry.add_family(edit self, family: Row) {
+  @tally.absorb(family.tally)
+  @family_count += 1
+  @family_gain = @family_gain.plus(Gain.of(family.growth))
+}
+
 pub data Breakdown { entries: List<Entry>, elsewhere: Tally, elsewhere_gain: Gain }
 
 pub spec fn Breakdown.count(self) -> Int { count_of(@entries) + @elsewhere.count() }
@@ -43,13 +54,13 @@ pub fn Breakdown.of(counts: Counts, unlisted: [Row]) -> Breakdown {
 
   claim every entry in result.entries { entry.tally.count() >= 100 }
 
-  var all = all_entries(counts, unlisted)
-  rest = all.pop() else panic("the last entry has what's in no place")
-  var entries = List<Entry>(), elsewhere = copy rest.tally, elsewhere_gain = rest.gain()
-  for at, entry in all {
-    invariant count_of(entries) + elsewhere.count() == count_of(all[..at]) + rest.tally.count()
+  all = with_every_place(counts, unlisted)
+  var entries = List<Entry>(), elsewhere = copy all.elsewhere, elsewhere_gain = all.elsewhere_gain
+  for at, entry in all.entries {
+    invariant count_of(entries) + elsewhere.count()
+      == count_of(all.entries[..at]) + all.elsewhere.count()
     invariant expected_gain_of(entries) + elsewhere_gain.expected
-      == expected_gain_of(all[..at]) + rest.gain().expected
+      == expected_gain_of(all.entries[..at]) + all.elsewhere_gain.expected
 
     if entry.tally.count() >= min_entry_size {
       entries.push(entry)
@@ -63,15 +74,15 @@ pub fn Breakdown.of(counts: Counts, unlisted: [Row]) -> Breakdown {
   Breakdown { entries, elsewhere, elsewhere_gain }
 }
 
-// Returns an entry for each place, and then one for the files that are in none.
-fn all_entries(counts: Counts, unlisted: [Row]) -> List<Entry> {
-  claim count_of(result) == counts.leftover.count() + unlisted.sum(row => row.tally.count())
-  claim expected_gain_of(result)
+// This has an entry for each place, however small, so `elsewhere` is just what's in none.
+fn with_every_place(counts: Counts, unlisted: [Row]) -> Breakdown {
+  claim result.count() == counts.leftover.count() + unlisted.sum(row => row.tally.count())
+  claim result.expected_gain()
     == expected_lone_gain(counts.past) + unlisted.sum(row => Gain.of(row.growth).expected)
 
   dated = counts.past
   folders = dated.places.map(place => place.folder)
-  var entries = List<Entry>()
+  var entries = List<Entry>(), elsewhere = Tally.new(), elsewhere_gain = Gain.of(dated.judge_pool())
   for at, place in dated.places {
     invariant count_of(entries) == 0
     invariant expected_gain_of(entries)
@@ -81,29 +92,32 @@ fn all_entries(counts: Counts, unlisted: [Row]) -> List<Entry> {
     entries.push(Entry { template, lone_growth: dated.judge_lone(place) })
   }
 
-  entries.push(Entry { template: [], lone_growth: dated.judge_pool() })
-
   for at, pile in counts.piles {
-    invariant count_of(entries) == counts.piles[..at].sum(done => done.tally.count())
+    invariant count_of(entries) + elsewhere.count()
+      == counts.piles[..at].sum(done => done.tally.count())
 
-    edit entry = entries[places.find(folders, pile.folder) else dated.places.size]
-    entry.tally.absorb(pile.tally)
-    entry.lone_count += pile.tally.count()
+    if places.find(folders, pile.folder) is some(place) {
+      entries[place].add_lone_files(pile.tally)
+    } else {
+      elsewhere.absorb(pile.tally)
+    }
   }
 
   for at, row in unlisted {
-    invariant count_of(entries)
+    invariant count_of(entries) + elsewhere.count()
       == counts.leftover.count() + unlisted[..at].sum(done => done.tally.count())
-    invariant expected_gain_of(entries)
+    invariant expected_gain_of(entries) + elsewhere_gain.expected
       == expected_lone_gain(dated) + unlisted[..at].sum(done => Gain.of(done.growth).expected)
 
-    edit entry = entries[places.find(folders, row.folder) else dated.places.size]
-    entry.tally.absorb(row.tally)
-    entry.family_count += 1
-    entry.family_gain = entry.family_gain.plus(Gain.of(row.growth))
+    if places.find(folders, row.folder) is some(place) {
+      entries[place].add_family(row)
+    } else {
+      elsewhere.absorb(row.tally)
+      elsewhere_gain = elsewhere_gain.plus(Gain.of(row.growth))
+    }
   }
 
-  entries
+  Breakdown { entries, elsewhere, elsewhere_gain }
 }
 
 fn template_of(counts: Counts, place: [u8]) -> List<u8> {
