@@ -1,6 +1,7 @@
 import io
-import system { FakeDisk }
+import system { FakeDisk, FsError }
 import time
+import unix
 import ./ages { day }
 import ./fake_files { make_file }
 import ./forecast { Gain }
@@ -166,6 +167,38 @@ test "a folder that only the first walk couldn't read is reported" {
   FileInfo.read_names.answer_next(:failed(:other))
   found = run("top")
   expect found.counts.seen == 10 and found.omissions.unreadable.count == 1
+}
+
+// The next walk lists the whole top folder, and then meets `failure` in place of its end.
+fn end_next_walk_with(failure: FsError?) {
+  names = Fs.files.keys().map(path => copy path.trim_prefix("top/").bytes)
+  FileInfo.read_names.answer_next(:ok(names.map(name => unix.Entry { name, kind: :file })))
+  FileInfo.read_names.answer_next(if failure is some(reason) { :failed(reason) } else { :ok([]) })
+}
+
+fn failures(found: Survey) -> List<FsError> {
+  found.omissions.unreadable.examples.filter_map(gap => if gap.cause is :unreadable(reason) {
+    reason
+  } else {
+    none
+  })
+}
+
+test "it names the gaps of the latest count that had any, or else of the first walk that did" {
+  make_lone_files(0, 20, -day)
+  (first, counted) = (each(some(FsError.denied), none), each(some(FsError.busy), none))
+  (third, recounted) = (each(some(FsError.full), none), each(some(FsError.other), none))
+  for failure in [first, counted, third, recounted] { end_next_walk_with(failure) }
+  expect failures(run("top", rarity: 2))
+    == [recounted, counted, first, third].filter_map(failure => failure).first_items(1)
+}
+
+test "if it starts over, it names the first try's gaps only if the second has none" {
+  for number in 0..20 { Fs.files["top/job{number}"] = [] }
+  FileInfo.read_names.answer_next(:failed(:denied))
+  again = each(some(FsError.other), none)
+  for failure in [none, again, none] { end_next_walk_with(failure) }
+  expect failures(run("top")) == [again else :denied]
 }
 
 test "an account that holds still is never said to have changed" (
