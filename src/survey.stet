@@ -9,7 +9,7 @@ import ./past { is_large }
 import ./places { Candidates }
 import ./shapes { Shape }
 import ./shortlist { Key, Shortlist }
-import ./walk { Detail, Omissions }
+import ./walk { Detail, File, Gaps, Omissions, Trail }
 
 // A family is found if it has more than one file in this many.
 pub const usual_rarity = 5000
@@ -33,12 +33,6 @@ pub fn Survey.undated(self) -> Int {
 pub fn Survey.is_fully_read(self) -> Bool { @omissions.unreadable.count == 0 and @undated() == 0 }
 
 pub fn Survey.is_complete(self) -> Bool { @is_fully_read() and @mismatch is none }
-
-// A walk that couldn't read a folder may have missed a family there, even if the count could read
-// it.
-fn Survey.allow_for(edit self, earlier: Omissions) {
-  if @omissions.unreadable.count == 0 { @omissions.unreadable = earlier.unreadable }
-}
 
 // With `as_of`, a file from a later day isn't taken to be dated in the past.
 pub fn run(top: Path, rarity: Size = usual_rarity, as_of: time.Date? = none) -> Survey {
@@ -85,9 +79,10 @@ pub fn run(top: Path, rarity: Size = usual_rarity, as_of: time.Date? = none) -> 
   found = attempt(top, rarity, as_of)
   if found.mismatch is none { return found }
 
-  // Most changes happen once, and a family that was only cleaned up needs no warning.
+  // Most changes happen once, and a family that was only cleaned up needs no warning. But a folder
+  // that the first attempt couldn't read still does.
   var again = attempt(top, rarity, as_of)
-  again.allow_for(found.omissions)
+  again.omissions.unreadable = again.omissions.unreadable.or_else(found.omissions.unreadable)
   again
 }
 
@@ -97,46 +92,89 @@ fn attempt(top: Path, rarity: Size, as_of: time.Date?) -> Survey {
     every walk.walk returned omissions { omissions.unreadable.count == 0 }
   }
 
-  (likely, folders, unlisted) = shortlists(top, :names, rarity, as_of)
-  var found = count(top, likely.keys(), folders.keys(), rarity, as_of, likely, unlisted)
-  found.allow_for(unlisted)
-  dated_count = found.counts.past.count
-  if not is_large(likely.rounds, dated_count, rarity) and not folders.may_miss_place(dated_count) {
-    return found
-  }
+  var surveyor = Surveyor { top, rarity, as_of }
+  first = surveyor.shortlist(:every_file)
+  found = surveyor.count(first.families.keys(), first.folders.keys(), first)
+  if not first.may_miss_any(found.counts.past.count, rarity) { return found }
 
   // Names don't show which files are dated in the future, or after `as_of`. There were enough of
   // those to crowd out a family or a place that's large among the rest, and missing it would change
   // the growth.
-  (dated, dated_folders, unlisted_again) = shortlists(top, :dates, rarity, as_of)
-  var recounted =
-    count(top, likely.keys() + dated.keys(), dated_folders.keys(), rarity, as_of, likely, unlisted)
-  recounted.allow_for(found.omissions)
-  recounted.allow_for(unlisted_again)
-  recounted
+  dated = surveyor.shortlist(:dated_in_past)
+  surveyor.count(first.families.keys() + dated.families.keys(), dated.folders.keys(), first)
 }
 
-// If it reads dates, it leaves out the files that aren't dated in the past.
-fn shortlists(
-  top: Path,
+// Makes the walks of one attempt. A walk that couldn't read a folder may have missed a family
+// there, even if a later one could read it, so `unreadable` is kept from one to the next.
+type Surveyor { top: Path, rarity: Size, as_of: time.Date?, unreadable: Gaps = Gaps {} }
+
+type Purpose = shortlisting | counting
+
+// Every walk goes through here, so that no gap is forgotten. Returns just this walk's omissions.
+fn Surveyor.walk(
+  edit self,
+  purpose: Purpose,
   detail: Detail,
-  rarity: Size,
-  as_of: time.Date?,
-) -> (Shortlist, Candidates, Omissions) {
-  require rarity >= 1
-  claim if succeeds { result.0.capacity == rarity - 1 }
-  claim if succeeds {
-    every walk.walk returned omissions { omissions == result.2 }
+  visit: fn(Trail, [File]),
+) -> Omissions {
+  claim if succeeds and @unreadable.count == 0 {
+    old @unreadable.count == 0
+      and every walk.walk returned omissions { omissions.unreadable.count == 0 }
   }
 
-  var shortlist = Shortlist.new(rarity - 1), folders = Candidates.new()
-  omissions = walk.walk(top, detail, (trail, files) => {
+  omissions = walk.walk(@top, detail, visit)
+
+  // The report names one walk's gaps, and prefers a count's, since the totals come from that.
+  @unreadable = match purpose {
+    :shortlisting => @unreadable.or_else(omissions.unreadable)
+    :counting => omissions.unreadable.or_else(@unreadable)
+  }
+
+  omissions
+}
+
+// The files that a shortlist is made from, and what a walk has to read to tell which they are.
+table Scope     | detail: Detail {
+  every_file    | :names
+  dated_in_past | :dates
+}
+
+fn Scope.has(self, file: File, vantage: Vantage) -> Bool {
+  match self {
+    :every_file => true
+    :dated_in_past => file.date is some(date) and vantage.is_past(date)
+  }
+}
+
+// The families and the folders that one walk found may be large, and the folders it couldn't read.
+type Shortlists { families: Shortlist, folders: Candidates, unreadable: Gaps }
+
+// Whether a family or a place that's large among `total` files could have been dropped.
+fn Shortlists.may_miss_any(self, total: Int, rarity: Size) -> Bool {
+  is_large(@families.rounds, total, rarity) or @folders.may_miss_place(total)
+}
+
+fn Surveyor.shortlist(edit self, scope: Scope) -> Shortlists {
+  require @rarity >= 1
+  claim if succeeds { result.families.capacity == @rarity - 1 }
+  claim if succeeds {
+    every walk.walk returned omissions { omissions.unreadable == result.unreadable }
+  }
+
+  claim if succeeds and @unreadable.count == 0 {
+    old @unreadable.count == 0
+      and every walk.walk returned omissions { omissions.unreadable.count == 0 }
+  }
+
+  as_of = @as_of
+  var families = Shortlist.new(@rarity - 1), folders = Candidates.new()
+  omissions = @walk(:shortlisting, scope.detail, (trail, files) => {
     vantage = Vantage(Clock.now(), as_of)
     folder = Shape.of_folder(trail)
     var offered: Size = 0
     for file in files {
-      if detail is :names or (file.date is some(date) and vantage.is_past(date)) {
-        shortlist.offer(folder.child(file.name, file.is_folder).key)
+      if scope.has(file, vantage) {
+        families.offer(folder.child(file.name, file.is_folder).key)
         offered += 1
       }
     }
@@ -144,31 +182,38 @@ fn shortlists(
     folders.offer(folder.key, offered)
   })
 
-  (shortlist, folders, omissions)
+  Shortlists { families, folders, unreadable: omissions.unreadable }
 }
 
-// The count is compared with `likely` and `unlisted`, which the first walk found and left out.
-fn count(
-  top: Path,
-  shortlisted: [Key],
-  folders: [Key],
-  rarity: Size,
-  as_of: time.Date?,
-  likely: Shortlist,
-  unlisted: Omissions,
-) -> Survey {
-  claim if succeeds { result.first_met == likely.offered }
+// Counts the files under these families and folders, and compares them with the `first` walk's.
+fn Surveyor.count(edit self, shortlisted: [Key], folders: [Key], first: Shortlists) -> Survey {
+  claim if succeeds { result.first_met == first.families.offered }
+
+  // It reports what its own walk left out, and an earlier walk's gaps if it had none.
   claim if succeeds {
-    every walk.walk returned omissions { omissions == result.omissions }
+    every walk.walk returned omissions {
+      result.omissions.mounts == omissions.mounts
+        and result.omissions.unreadable
+          == (if omissions.unreadable.count > 0 { omissions.unreadable } else { old @unreadable })
+    }
+  }
+
+  claim if succeeds { result.omissions.unreadable == @unreadable }
+  claim if succeeds and @unreadable.count == 0 {
+    old @unreadable.count == 0
+      and every walk.walk returned omissions { omissions.unreadable.count == 0 }
   }
 
   // Each file is counted as of the day that was asked for, which is the one that's reported.
-  claim if succeeds { result.as_of == as_of }
+  claim if succeeds { result.as_of == @as_of }
   claim before Census.add(_, _, _, vantage) {
-    vantage.day_end == as_of.map(date => date.start_of_day() + 24h)
+    vantage.day_end == (old @as_of).map(date => date.start_of_day() + 24h)
   }
 
-  claim if succeeds and result.mismatch is none and rarity == 5000 and likely.capacity == 4999 {
+  claim if succeeds
+      and result.mismatch is none
+      and @rarity == 5000
+      and first.families.capacity == 4999 {
     every key: Key {
       if is_main_among(result.counts.counted, key, result.counts.seen)
           or is_main_among(result.first_met, key, max(result.first_met.size, result.counts.seen)) {
@@ -178,24 +223,25 @@ fn count(
   }
 
   claim if succeeds
-      and likely.capacity == rarity - 1
-      and (every key, _ in likely.votes { shortlisted.has(key) })
+      and first.families.capacity == @rarity - 1
+      and (every key, _ in first.families.votes { shortlisted.has(key) })
       and is_same_mix(result.first_met, result.counts.counted) {
     result.mismatch is none
   }
 
   claim if succeeds {
     every key in shortlisted {
-      if is_large_among(result.counts.counted, key, rarity) {
+      if is_large_among(result.counts.counted, key, @rarity) {
         has_family(result.counts.families, key)
       }
     }
   }
 
-  var census = Census.new(shortlisted, likely.capacity, folders), hard_linked = 0
-  omissions = walk.walk(top, :dates, (trail, files) => {
+  as_of = @as_of
+  var census = Census.new(shortlisted, first.families.capacity, folders), hard_linked = 0
+  omissions = @walk(:counting, :dates, (trail, files) => {
     invariant every key in shortlisted { census.is_shortlisted(key) }
-    invariant census.unexpected.capacity == likely.capacity
+    invariant census.unexpected.capacity == first.families.capacity
 
     // The clock is read after the dates, so a file made during the survey isn't in the future.
     vantage = Vantage(Clock.now(), as_of)
@@ -203,7 +249,7 @@ fn count(
     pile = census.enter(folder)
     for file in files {
       invariant every key in shortlisted { census.is_shortlisted(key) }
-      invariant census.unexpected.capacity == likely.capacity
+      invariant census.unexpected.capacity == first.families.capacity
 
       census.add(folder.child(file.name, file.is_folder), file.date, vantage, pile)
       if file.is_hard_linked { hard_linked += 1 }
@@ -211,8 +257,8 @@ fn count(
   })
 
   var mismatch: Mismatch? = none
-  if census.disagrees_with(likely, rarity) {
-    mismatch = if omissions.unreadable == unlisted.unreadable {
+  if census.disagrees_with(first.families, @rarity) {
+    mismatch = if omissions.unreadable == first.unreadable {
       :account_changed
     } else {
       :read_failed
@@ -221,10 +267,10 @@ fn count(
 
   Survey {
     as_of,
-    counts: census.finish(rarity),
+    counts: census.finish(@rarity),
     hard_linked,
-    omissions,
+    omissions: Omissions { ..omissions, unreadable: @unreadable },
     mismatch,
-    first_met: likely.offered,
+    first_met: first.families.offered,
   }
 }

@@ -56,6 +56,10 @@ fn Gaps.add(edit self, trail: Trail, cause: Cause) {
   if @examples.size < max_gap_examples { @examples.push(Gap { trail, cause }) }
 }
 
+pub fn Gaps.or_else(self, other: Gaps) -> Gaps {
+  if @count > 0 { self } else { other }
+}
+
 pub data Omissions { mounts: Gaps = Gaps {}, unreadable: Gaps = Gaps {} }
 
 spec fn Omissions.count(self) -> Int { @mounts.count + @unreadable.count }
