@@ -126,7 +126,6 @@ fn distribute(
 
   var below = List.filled(chosen.size, History.new()), pool = History.new()
   for done, pile in loose {
-    invariant below.size == chosen.size
     invariant pool.count + below.sum(each => each.count) == files_in(loose[..done])
 
     edit history = if places.find(chosen, pile.folder) is some(at) { below[at] } else { pool }
