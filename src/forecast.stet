@@ -19,6 +19,9 @@ pub fn Gain.of(growth: Growth) -> Gain {
 
 // Files that aren't judged by themselves have their gain counted with others.
 pub fn Gain.if_judged(growth: Growth?) -> Gain {
+  claim result.worst == (growth?.pace else 0)
+  claim result.expected == (if growth is some(judged) { Gain.of(judged).expected } else { 0 })
+
   if growth is some(judged) { Gain.of(judged) } else { Gain {} }
 }
 
