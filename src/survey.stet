@@ -92,42 +92,50 @@ fn attempt(top: Path, rarity: Size, as_of: time.Date?) -> Survey {
     every walk.walk returned omissions { omissions.unreadable.count == 0 }
   }
 
-  var surveyor = Surveyor { top, rarity, as_of }
-  first = surveyor.shortlist(:every_file)
-  found = surveyor.count(first.families.keys(), first.folders.keys(), first)
+  surveyor = Surveyor { top, rarity, as_of }
+  var unreadable = Gaps {}
+  first = surveyor.shortlist(edit unreadable, :every_file)
+  found = surveyor.count(edit unreadable, first.families.keys(), first.folders.keys(), first)
   if not first.may_miss_any(found.counts.past.count, rarity) { return found }
 
   // Names don't show which files are dated in the future, or after `as_of`. There were enough of
   // those to crowd out a family or a place that's large among the rest, and missing it would change
   // the growth.
-  dated = surveyor.shortlist(:dated_in_past)
-  surveyor.count(first.families.keys() + dated.families.keys(), dated.folders.keys(), first)
+  dated = surveyor.shortlist(edit unreadable, :dated_in_past)
+  surveyor.count(
+    edit unreadable,
+    first.families.keys() + dated.families.keys(),
+    dated.folders.keys(),
+    first,
+  )
 }
 
 // Makes the walks of one attempt. A walk that couldn't read a folder may have missed a family
-// there, even if a later one could read it, so `unreadable` is kept from one to the next.
-type Surveyor { top: Path, rarity: Size, as_of: time.Date?, unreadable: Gaps = Gaps {} }
+// there, even if a later one could read it, so each notes its gaps in the attempt's `unreadable`.
+// As a field, that made `count` take ten times as long to prove.
+type Surveyor { top: Path, rarity: Size, as_of: time.Date? }
 
 type Purpose = shortlisting | counting
 
 // Every walk goes through here, so that no gap is forgotten. Returns just this walk's omissions.
 fn Surveyor.walk(
-  edit self,
+  self,
+  edit unreadable: Gaps,
   purpose: Purpose,
   detail: Detail,
   visit: fn(Trail, [File]),
 ) -> Omissions {
-  claim if succeeds and @unreadable.count == 0 {
-    old @unreadable.count == 0
+  claim if succeeds and unreadable.count == 0 {
+    old unreadable.count == 0
       and every walk.walk returned omissions { omissions.unreadable.count == 0 }
   }
 
   omissions = walk.walk(@top, detail, visit)
 
   // The report names one walk's gaps, and prefers a count's, since the totals come from that.
-  @unreadable = match purpose {
-    :shortlisting => @unreadable.or_else(omissions.unreadable)
-    :counting => omissions.unreadable.or_else(@unreadable)
+  unreadable = match purpose {
+    :shortlisting => unreadable.or_else(omissions.unreadable)
+    :counting => omissions.unreadable.or_else(unreadable)
   }
 
   omissions
@@ -154,22 +162,21 @@ fn Shortlists.may_miss_any(self, total: Int, rarity: Size) -> Bool {
   is_large(@families.rounds, total, rarity) or @folders.may_miss_place(total)
 }
 
-fn Surveyor.shortlist(edit self, scope: Scope) -> Shortlists {
+fn Surveyor.shortlist(self, edit unreadable: Gaps, scope: Scope) -> Shortlists {
   require @rarity >= 1
   claim if succeeds { result.families.capacity == @rarity - 1 }
   claim if succeeds {
     every walk.walk returned omissions { omissions.unreadable == result.unreadable }
   }
 
-  claim if succeeds and @unreadable.count == 0 {
-    old @unreadable.count == 0
+  claim if succeeds and unreadable.count == 0 {
+    old unreadable.count == 0
       and every walk.walk returned omissions { omissions.unreadable.count == 0 }
   }
 
-  as_of = @as_of
   var families = Shortlist.new(@rarity - 1), folders = Candidates.new()
-  omissions = @walk(:shortlisting, scope.detail, (trail, files) => {
-    vantage = Vantage(Clock.now(), as_of)
+  omissions = @walk(edit unreadable, :shortlisting, scope.detail, (trail, files) => {
+    vantage = Vantage(Clock.now(), @as_of)
     folder = Shape.of_folder(trail)
     var offered: Size = 0
     for file in files {
@@ -186,7 +193,13 @@ fn Surveyor.shortlist(edit self, scope: Scope) -> Shortlists {
 }
 
 // Counts the files under these families and folders, and compares them with the `first` walk's.
-fn Surveyor.count(edit self, shortlisted: [Key], folders: [Key], first: Shortlists) -> Survey {
+fn Surveyor.count(
+  self,
+  edit unreadable: Gaps,
+  shortlisted: [Key],
+  folders: [Key],
+  first: Shortlists,
+) -> Survey {
   claim if succeeds { result.first_met == first.families.offered }
 
   // It reports what its own walk left out, and an earlier walk's gaps if it had none.
@@ -194,20 +207,20 @@ fn Surveyor.count(edit self, shortlisted: [Key], folders: [Key], first: Shortlis
     every walk.walk returned omissions {
       result.omissions.mounts == omissions.mounts
         and result.omissions.unreadable
-          == (if omissions.unreadable.count > 0 { omissions.unreadable } else { old @unreadable })
+          == (if omissions.unreadable.count > 0 { omissions.unreadable } else { old unreadable })
     }
   }
 
-  claim if succeeds { result.omissions.unreadable == @unreadable }
-  claim if succeeds and @unreadable.count == 0 {
-    old @unreadable.count == 0
+  claim if succeeds { result.omissions.unreadable == unreadable }
+  claim if succeeds and unreadable.count == 0 {
+    old unreadable.count == 0
       and every walk.walk returned omissions { omissions.unreadable.count == 0 }
   }
 
   // Each file is counted as of the day that was asked for, which is the one that's reported.
   claim if succeeds { result.as_of == @as_of }
   claim before Census.add(_, _, _, vantage) {
-    vantage.day_end == (old @as_of).map(date => date.start_of_day() + 24h)
+    vantage.day_end == @as_of.map(date => date.start_of_day() + 24h)
   }
 
   claim if succeeds
@@ -237,14 +250,13 @@ fn Surveyor.count(edit self, shortlisted: [Key], folders: [Key], first: Shortlis
     }
   }
 
-  as_of = @as_of
   var census = Census.new(shortlisted, first.families.capacity, folders), hard_linked = 0
-  omissions = @walk(:counting, :dates, (trail, files) => {
+  omissions = @walk(edit unreadable, :counting, :dates, (trail, files) => {
     invariant every key in shortlisted { census.is_shortlisted(key) }
     invariant census.unexpected.capacity == first.families.capacity
 
     // The clock is read after the dates, so a file made during the survey isn't in the future.
-    vantage = Vantage(Clock.now(), as_of)
+    vantage = Vantage(Clock.now(), @as_of)
     folder = Shape.of_folder(trail)
     pile = census.enter(folder)
     for file in files {
@@ -266,10 +278,10 @@ fn Surveyor.count(edit self, shortlisted: [Key], folders: [Key], first: Shortlis
   }
 
   Survey {
-    as_of,
+    as_of: @as_of,
     counts: census.finish(@rarity),
     hard_linked,
-    omissions: Omissions { ..omissions, unreadable: @unreadable },
+    omissions: Omissions { ..omissions, unreadable: unreadable },
     mismatch,
     first_met: first.families.offered,
   }
